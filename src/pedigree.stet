@@ -1,0 +1,77 @@
+// A family tree, and the file that describes it.
+import ./records { Record }
+
+// What a tree file has in place of a parent's name, if that parent is unknown.
+const unknown = "?"
+
+// People are numbered in the order of their lines. An unknown parent is none.
+pub data Parents { father: Int?, mother: Int? }
+
+pub type Pedigree { numbers: Map<Text, Int>, pub readonly parents: List<Parents> }
+
+pub type Problem =
+  | nobody
+  | malformed(line: Int)
+  | listed_twice(line: Int, name: Text)
+  | unlisted_parent(line: Int, name: Text)
+  | same_parent_twice(line: Int, name: Text)
+
+pub Problem is Shown {
+  fn text(self) -> Text {
+    match self {
+      :nobody => "the tree has nobody in it"
+      :malformed(line) => "line {line}: expected NAME, or NAME FATHER MOTHER"
+      :listed_twice(line, name) => "line {line}: {name} is already listed"
+      :unlisted_parent(line, name) =>
+        "line {line}: the parent {name} has no line of their own (for an unknown parent, write ?)"
+      :same_parent_twice(line, name) => "line {line}: {name} has the same person as both parents"
+    }
+  }
+}
+
+// Reads a tree file, in which each line is NAME or NAME FATHER MOTHER, in any order.
+pub fn read(text: Str) -> Pedigree {
+  people = records.read(text)
+  if people.is_empty() { fail Problem.nobody }
+  numbers = number_people(people)
+  parents = people.map(person => read_parents(person, numbers))
+  for number, person in people {
+    if parents[number].father is not none and parents[number].father == parents[number].mother {
+      fail Problem.same_parent_twice(person.line, person.words[0])
+    }
+  }
+
+  Pedigree { numbers, parents }
+}
+
+pub fn Pedigree.find(self, name: Str) -> Int? { @numbers.get(name) }
+
+fn number_people(people: [Record]) -> Map<Text, Int> {
+  var numbers = Map<Text, Int>()
+  for number, person in people {
+    name = person.words[0]
+    if name == unknown { fail Problem.malformed(person.line) }
+    if numbers.has(name) { fail Problem.listed_twice(person.line, name) }
+    numbers[name] = number
+  }
+
+  numbers
+}
+
+fn read_parents(person: Record, numbers: Map<Text, Int>) -> Parents {
+  match person.words {
+    [_] => Parents { father: none, mother: none }
+    [_, father, mother] => Parents {
+      father: find_parent(father, numbers, person.line),
+      mother: find_parent(mother, numbers, person.line),
+    }
+    else => fail Problem.malformed(person.line)
+  }
+}
+
+// A parent needs a line of their own, or a misspelled name would quietly become a stranger.
+fn find_parent(name: Str, numbers: Map<Text, Int>, line: Int) -> Int? {
+  if name == unknown { return none }
+  number = numbers.get(name) else fail Problem.unlisted_parent(line, name)
+  number
+}

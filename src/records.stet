@@ -1,0 +1,30 @@
+// The layout that both input files have: one record on each line, with spaces or tabs between its
+// words.
+
+pub data Record { line: Int, words: List<Text> } where words.size > 0
+
+// Leaves out blank lines and comments. A comment starts at a word that begins with #, so that a
+// name such as "twin#2" stays whole.
+pub fn read(text: Str) -> List<Record> {
+  var records = List<Record>()
+  for index, line in text.trim_prefix("\u{feff}").lines() {
+    var words = List<Text>()
+    for word in line.words() {
+      if word.starts_with("#") { break }
+      words.push(word)
+    }
+
+    if words.size > 0 { records.push(Record { line: index + 1, words }) }
+  }
+
+  records
+}
+
+test "comments and blank lines are left out, but count as lines" {
+  expect read("# people\n\n a\tb  c # note\ntwin#2")
+    == [Record { line: 3, words: ["a", "b", "c"] }, Record { line: 4, words: ["twin#2"] }]
+}
+
+test "a file from Windows reads the same" {
+  expect read("\u{feff}a b\r\nc\r\n") == read("a b\nc\n")
+}
