@@ -1,12 +1,11 @@
 // A family tree, and the file that describes it.
+import ./ancestry { Parents }
 import ./records { Record }
 
 // What a tree file has in place of a parent's name, if that parent is unknown.
 const unknown = "?"
 
-// People are numbered in the order of their lines. An unknown parent is none.
-pub data Parents { father: Int?, mother: Int? }
-
+// People are numbered in the order of their lines.
 pub type Pedigree { numbers: Map<Text, Int>, pub readonly parents: List<Parents> }
 
 pub type Problem =
@@ -15,6 +14,7 @@ pub type Problem =
   | listed_twice(line: Int, name: Text)
   | unlisted_parent(line: Int, name: Text)
   | same_parent_twice(line: Int, name: Text)
+  | own_ancestor(names: List<Text>)  // Each is a child of the next, and the last is the first.
 
 pub Problem is Shown {
   fn text(self) -> Text {
@@ -25,6 +25,8 @@ pub Problem is Shown {
       :unlisted_parent(line, name) =>
         "line {line}: the parent {name} has no line of their own (for an unknown parent, write ?)"
       :same_parent_twice(line, name) => "line {line}: {name} has the same person as both parents"
+      :own_ancestor(names) => "{names[0]} is their own ancestor: {names[0]} is a child of "
+        + names[1..].join(", who is a child of ")
     }
   }
 }
@@ -35,6 +37,10 @@ pub fn read(text: Str) -> Pedigree {
   if people.is_empty() { fail Problem.nobody }
   numbers = number_people(people)
   parents = people.map(person => read_parents(person, numbers))
+  ancestry.refuse_loops(parents) catch found {
+    fail Problem.own_ancestor(found.people.map(number => people[number].words[0]))
+  }
+
   for number, person in people {
     if parents[number].father is not none and parents[number].father == parents[number].mother {
       fail Problem.same_parent_twice(person.line, person.words[0])

@@ -22,3 +22,14 @@ test "a mistake in the file is refused, with its line" {
   expect read("a 0 0") fails Problem.unlisted_parent(1, "0")
   expect read("a\nb a a") fails Problem.same_parent_twice(2, "b")
 }
+
+test "a loop is shown without the people who only descend from it" {
+  expect read("a a a") fails Problem.own_ancestor(["a", "a"])
+  expect read("kid a ?\na ? b\nb c d\nc\nd a ?") fails Problem.own_ancestor(["a", "b", "d", "a"])
+  expect Problem.own_ancestor(["a", "b", "a"]).text()
+    == "a is their own ancestor: a is a child of b, who is a child of a"
+}
+
+test "relatives who have a child together aren't a loop" {
+  expect read("a\nb\nson a b\ndaughter a b\nkid son daughter").parents.size == 5
+}

@@ -1,0 +1,41 @@
+// Who descends from whom. People are numbers here, which index a list of everyone's parents.
+import graph
+
+// An unknown parent is none.
+pub data Parents { father: Int?, mother: Int? }
+
+// Each of these people is a child of the next, and the last of them is the first again.
+pub data Loop { people: List<Int> }
+
+pub fn Parents.has(self, person: Int) -> Bool { @father == person or @mother == person }
+
+// Whether following these people from child to parent leads back to the first of them.
+pub fn is_loop(tree: [Parents], people: [Int]) -> Bool {
+  people.size >= 2
+    and people[0] == people[people.size - 1]
+    and people.all(person => 0 <= person < tree.size)
+    and every i in 1..people.size { tree[people[i - 1]].has(people[i]) }
+}
+
+// Fails with a loop if anyone is their own ancestor.
+pub fn refuse_loops(tree: [Parents]) {
+  claim if fails Loop(found) { is_loop(tree, found.people) }
+
+  _ = parent_graph(tree).reverse_toposort() catch cycle {
+    var people = cycle.nodes.map(node => Int(node))
+    people.push(people[0])
+    if not is_loop(tree, people) { panic("a cycle in the graph is a loop in the tree") }
+    fail Loop { people }
+  }
+}
+
+// A graph with an edge from each child to each known parent.
+fn parent_graph(tree: [Parents]) -> graph.Graph {
+  var edges = List<(Int, Int)>()
+  for child, parents in tree {
+    if parents.father is some(father) { edges.push((child, father)) }
+    if parents.mother is some(mother) { edges.push((child, mother)) }
+  }
+
+  graph.Graph.from_edges(tree.size, edges) else panic("every parent is in the tree")
+}
