@@ -1,4 +1,6 @@
 // Who descends from whom. People are numbers here, which index a list of everyone's parents.
+part proofs/ancestry
+
 import graph
 
 // An unknown parent is none.
@@ -17,22 +19,51 @@ pub fn is_loop(tree: [Parents], people: [Int]) -> Bool {
     and every i in 1..people.size { tree[people[i - 1]].has(people[i]) }
 }
 
+pub spec fn has_no_loop(tree: [Parents]) -> Bool {
+  every people: List<Int> { not is_loop(tree, people) }
+}
+
 // Fails with a loop if anyone is their own ancestor.
 pub fn refuse_loops(tree: [Parents]) {
   claim if fails Loop(found) { is_loop(tree, found.people) }
+  claim if succeeds { has_no_loop(tree) }
 
-  _ = parent_graph(tree).reverse_toposort() catch cycle {
+  order = parent_graph(tree).reverse_toposort() catch cycle {
     var people = cycle.nodes.map(node => Int(node))
     people.push(people[0])
     if not is_loop(tree, people) { panic("a cycle in the graph is a loop in the tree") }
     fail Loop { people }
   }
+
+  prove has_parents_first(tree, order)
+  prove every person in 0..tree.size { is_listed(person, order, order.size) }
+  prove every people: List<Int> { not is_loop(tree, people) } by {
+    if is_loop(tree, people) {
+      no_loop_is_listed(tree, order, people, order.size)
+      prove is_listed(people[0], order, order.size)
+    }
+  }
 }
 
 // A graph with an edge from each child to each known parent.
 fn parent_graph(tree: [Parents]) -> graph.Graph {
+  claim result.node_count == tree.size
+  claim every child, parents in tree {
+    every parent: Int {
+      if parents.has(parent) {
+        0 <= parent < tree.size and result.has_edge(child, u32.wrap(parent))
+      }
+    }
+  }
+
   var edges = List<(Int, Int)>()
   for child, parents in tree {
+    invariant every done in 0..child {
+      every parent: Int {
+        if tree[done].has(parent) { edges.has((done, parent)) }
+      }
+    }
+
     if parents.father is some(father) { edges.push((child, father)) }
     if parents.mother is some(mother) { edges.push((child, mother)) }
   }

@@ -7,6 +7,8 @@ const unknown = "?"
 
 // People are numbered in the order of their lines.
 pub type Pedigree { numbers: Map<Text, Int>, pub readonly parents: List<Parents> }
+  // Nobody is their own ancestor.
+  claim ancestry.has_no_loop(@parents)
 
 pub type Problem =
   | nobody
