@@ -1,0 +1,59 @@
+// The chromosomes' lengths, and the file that lists them.
+import ./records
+
+// A length of one morgan averages one switch in each generation. Places on a chromosome are whole
+// billionths of a morgan, so that lengths add up exactly.
+pub const units_per_morgan = 1_000_000_000
+
+// A million morgans. Up to here, an F64 holds every place exactly.
+const max_length = 1_000_000 * units_per_morgan
+
+pub type Length = Int where 1 <= it <= max_length
+
+pub type Genome { pub readonly lengths: List<Length>, pub readonly total: Length }
+  claim @total == @lengths.sum()
+
+pub type Problem =
+  | no_chromosomes
+  | malformed(line: Int)
+  | listed_twice(line: Int, name: Text)
+  | bad_length(line: Int)
+  | too_long(line: Int)
+
+pub Problem is Shown {
+  fn text(self) -> Text {
+    match self {
+      :no_chromosomes => "no chromosomes are listed"
+      :malformed(line) => "line {line}: expected NAME LENGTH"
+      :listed_twice(line, name) => "line {line}: chromosome {name} is already listed"
+      :bad_length(line) =>
+        "line {line}: a length is a number of morgans from 0.000000001 to 1000000, such as 2.86"
+      :too_long(line) => "line {line}: the lengths add up to more than 1000000 morgans"
+    }
+  }
+}
+
+// Reads a chromosome file, in which each line is NAME LENGTH.
+pub fn read(text: Str) -> Genome {
+  var names = Set<Text>(), lengths = List<Length>(), total = 0
+  for record in records.read(text) {
+    [name, morgans] = record.words else fail Problem.malformed(record.line)
+    if names.has(name) { fail Problem.listed_twice(record.line, name) }
+    length = parse_length(morgans) else fail Problem.bad_length(record.line)
+    if total + length > max_length { fail Problem.too_long(record.line) }
+    names.add(name)
+    lengths.push(length)
+    total += length
+  }
+
+  Genome { lengths, total: Length.of(total) else fail Problem.no_chromosomes }
+}
+
+pub fn Genome.longest(self) -> Length { @lengths.max() else panic("a genome has a chromosome") }
+
+pub fn to_morgans(length: Int) -> F64 { F64(length) / F64(units_per_morgan) }
+
+fn parse_length(text: Str) -> Length? {
+  morgans = try text.to_float()
+  Length.of(try (morgans * F64(units_per_morgan)).round().to_int())
+}
