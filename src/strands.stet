@@ -5,7 +5,8 @@ import ./genome { Length }
 // A piece starts where the one before it ends, or at 0. `source` is the label of a founder's copy.
 pub data Piece { end: Length, source: Int }
 
-pub type Strand { pub readonly pieces: List<Piece> } where pieces.size > 0
+pub data Strand { pieces: List<Piece> }
+  where pieces.size > 0, every i in 1..pieces.size { pieces[i - 1].end < pieces[i].end }
 
 // The two copies of a chromosome that one person has.
 pub data Pair { paternal: Strand, maternal: Strand } where paternal.length() == maternal.length()
