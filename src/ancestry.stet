@@ -45,6 +45,12 @@ pub fn refuse_loops(tree: [Parents]) {
   }
 }
 
+// These people and all their ancestors, with parents before their children. The order depends on
+// how they're related, and not on how they're numbered.
+pub fn lineage(tree: [Parents], people: [Int]) -> List<Int> {
+  parent_graph(tree).postorder(people).map(node => Int(node))
+}
+
 // A graph with an edge from each child to each known parent.
 fn parent_graph(tree: [Parents]) -> graph.Graph {
   claim result.node_count == tree.size

@@ -1,0 +1,127 @@
+import random
+
+const three_generations = """
+  grandpa
+  grandma
+  dad grandpa grandma
+  aunt grandpa grandma
+  half_uncle grandpa ?
+  mom ? ?
+  me dad mom
+  cousin ? aunt
+  """
+
+fn family_of(text: Str, first: Str, second: Str) -> Family {
+  tree = pedigree.read(text)
+  Family.of(tree, tree.find(first) else panic("listed"), tree.find(second) else panic("listed"))
+}
+
+fn trials(family: Family, chromosomes: Genome, count: Size) -> List<Shared> {
+  var rng = random.new(7)
+  List.filled_by(count, _ => family.drop_genes(chromosomes, edit rng))
+}
+
+// Whether the mean of these values is within five standard errors of `expected`.
+fn averages(values: [F64], expected: F64) -> Bool {
+  count = F64(values.size)
+  mean = values.sum() / count
+  variance = values.sum(value => (value - mean) * (value - mean)) / (count - 1.0)
+  mean.is_near(expected, 5.0 * (variance / count).sqrt() + 1e-9)
+}
+
+test "a child always shares one whole copy with a parent" {
+  chromosomes = genome.read("1 2\n2 0.5")
+  for shared in trials(family_of(three_generations, "me", each("dad", "mom")), chromosomes, 200) {
+    expect shared == Shared { segments: 2, length: 2_500_000_000 }
+  }
+}
+
+test "unknown parents don't make people related" {
+  family = family_of(three_generations, "mom", each("grandpa", "cousin", "half_uncle"))
+  expect trials(family, genome.read("1 2"), 200).all(shared => shared == Shared {})
+}
+
+test "the order of the tree's lines, and people who aren't ancestors, change nothing" {
+  shuffled = "me dad ?\naunt grandpa grandma\ngrandma\ndad grandpa grandma\ngrandpa"
+  longer = "grandpa\ngrandma\nx\ndad grandpa grandma\naunt grandpa grandma\nme dad ?\nkid me x"
+  expect trials(family_of(shuffled, "me", "aunt"), genome.read("1 2"), 50)
+    == trials(family_of(longer, "me", "aunt"), genome.read("1 2"), 50)
+}
+
+// The textbook's expectations for c = 2 chromosomes of r = 3 morgans in all.
+table Relation  | first: Str | second: Str  | segments: F64 | fraction: F64 {
+  siblings      | "dad"      | "aunt"       | 4.5           | 0.5    // 3c/4 + r
+  half_siblings | "dad"      | "half_uncle" | 4.0           | 0.25   // c/2 + r
+  grandparent   | "me"       | "grandma"    | 2.5           | 0.25   // (c + r)/2
+  aunt          | "me"       | "aunt"       | 4.75          | 0.25   // c/2 + 5r/4
+  cousins       | "me"       | "cousin"     | 3.5           | 0.125  // c/4 + r
+}
+
+test "well-known relatives share what the textbook says" {
+  relation = each(Relation.all)
+  family = family_of(three_generations, relation.first, relation.second)
+  all = trials(family, genome.read("1 2\n2 1"), 10_000)
+  expect averages(all.map(shared => F64(shared.segments)), relation.segments)
+  expect averages(
+    all.map(shared => F64(shared.length + shared.double_length) / 6e9),
+    relation.fraction,
+  )
+}
+
+// An exact model, for any small tree. At one place, each of the tree's transmissions picks one of
+// the parent's copies, and all the combinations of picks are equally likely. A bit of `picks`
+// stands for each of a person's copies. Along the chromosome, each pick flips once in a morgan.
+fn source(tree: [Parents], picks: Int, person: Int, side: Int) -> Int {
+  parent = (if side == 0 { tree[person].father } else { tree[person].mother })
+    else return 2 * person + side
+  source(tree, picks, parent, (picks >> (2 * person + side - 2)) & 1)
+}
+
+fn copies_in_common(tree: [Parents], picks: Int, first: Int, second: Int) -> Int {
+  var unmatched: List<Int> = [source(tree, picks, second, 0), source(tree, picks, second, 1)]
+  for side in 0..2 {
+    if unmatched.find(source(tree, picks, first, side)) is some(at) { _ = unmatched.remove(at) }
+  }
+
+  2 - unmatched.size
+}
+
+type Person = Int where 0 <= it < 5
+
+// Five people, whose parents come before them. Any other parent is taken to be unknown.
+fn small_tree(links: [(Person, Person); 5]) -> Pedigree {
+  var text = ""
+  for child, (father, mother) in links {
+    text.add("p{child} ")
+    text.add(if father < child { "p{father} " } else { "? " })
+    text.add(if mother < child and mother != father { "p{mother}\n" } else { "?\n" })
+  }
+
+  pedigree.read(text)
+}
+
+test "any small tree, however inbred, agrees with the exact model" (
+  links: [(Person, Person); 5],
+  first: Person,
+  second: Person,
+) {
+  tree = small_tree(links)
+  copies = List.filled_by(256, picks => copies_in_common(tree.parents, picks, first, second))
+  var segment_starts = copies.count(n => n > 0)
+  for picks in 0..256 {
+    for bit in 0..8 {
+      if copies[picks] == 0 and copies[picks ^ (1 << bit)] > 0 { segment_starts += 1 }
+    }
+  }
+
+  all = trials(Family.of(tree, first, second), genome.read("1 1"), 1000)
+  expect averages(all.map(shared => F64(shared.segments)), F64(segment_starts) / 256.0)
+  expect averages(
+    all.map(shared => F64(shared.length) / 1e9),
+    F64(copies.count(n => n > 0)) / 256.0,
+  )
+  expect averages(
+    all.map(shared => F64(shared.double_length) / 1e9),
+    F64(copies.count(n => n == 2)) / 256.0,
+  )
+}
