@@ -48,6 +48,7 @@ pub fn refuse_loops(tree: [Parents]) {
 // These people and all their ancestors, with parents before their children. The order depends on
 // how they're related, and not on how they're numbered.
 pub fn lineage(tree: [Parents], people: [Int]) -> List<Int> {
+  // allow(slow-guard): checking `people` costs less than the search does.
   parent_graph(tree).postorder(people).map(node => Int(node))
 }
 

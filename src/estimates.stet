@@ -1,0 +1,102 @@
+// Estimates from repeated trials, each with its standard error.
+//
+// The usual formulas give an error of 0 if every trial came out the same, which is just what
+// happens when an outcome is too rare to have come up yet. So each estimate here takes a
+// `surprise`: how far one more trial could plausibly be from the rest. The standard error is never
+// less than the amount by which such a trial would move the estimate.
+
+pub type ErrorLimit = F64 where it > 0.0, "has to be above 0"
+
+// Only `value_within` gives out the value, so no other module can show one that's too uncertain.
+pub type Estimate { value: F64, pub readonly standard_error: F64 }
+
+// Returns none if the estimate has to be withheld.
+pub fn Estimate.value_within(self, limit: ErrorLimit) -> F64? {
+  claim (result is not none) == (@standard_error <= limit)
+  claim if result is some(value) { identical(value, @value) }
+
+  if @standard_error <= limit { @value } else { none }
+}
+
+// The mean of some values, and the sums of the powers of their distances from it.
+pub type Moments {
+  count: F64 = 0.0,
+  average: F64 = 0.0,
+  squares: F64 = 0.0,
+  cubes: F64 = 0.0,
+  fourth_powers: F64 = 0.0,
+}
+
+pub fn Moments.new() -> Moments { Moments {} }
+
+// This is Welford's method, as Terriberry extended it. Unlike plain sums of powers, it loses no
+// digits when the values are large and close together.
+pub fn Moments.add(edit self, value: F64) {
+  n = @count + 1.0
+  shift = (value - @average) / n
+  growth = shift * shift * n * @count
+  @fourth_powers += growth * shift * shift * (n * n - 3.0 * n + 3.0)
+    + 6.0 * shift * shift * @squares
+    - 4.0 * shift * @cubes
+
+  @cubes += growth * shift * (n - 2.0) - 3.0 * shift * @squares
+  @squares += growth
+  @average += shift
+  @count = n
+}
+
+pub fn Moments.mean(self, surprise: F64) -> Estimate {
+  require @count >= 2.0
+
+  usual_error = (@variance() / @count).sqrt()
+  Estimate { value: @average, standard_error: max(usual_error, surprise / @count) }
+}
+
+// Its error comes from the variance of the sample variance, by the delta method. That doesn't
+// assume a normal distribution, which the sharing of distant relatives is far from.
+pub fn Moments.standard_deviation(self, surprise: F64) -> Estimate {
+  require @count >= 2.0
+
+  n = @count
+  variance = @variance()
+  deviation = variance.sqrt()
+  variance_error = ((@fourth_powers / n - variance * variance * (n - 3.0) / (n - 1.0)) / n).sqrt()
+  usual_error = if variance > 0.0 { variance_error / (2.0 * deviation) } else { 0.0 }
+  least_error = (variance + surprise * surprise / n).sqrt() - deviation
+  Estimate { value: deviation, standard_error: max(usual_error, least_error) }
+}
+
+fn Moments.variance(self) -> F64 { @squares / (@count - 1.0) }
+
+// The total of some amounts, divided by the total number of items that they're made of.
+pub type PerItem { amounts: Moments, items: Moments, products: F64 }
+
+pub fn PerItem.new() -> PerItem {
+  PerItem { amounts: Moments {}, items: Moments {}, products: 0.0 }
+}
+
+// Adds a trial in which `items` items came to `amount` in all.
+pub fn PerItem.add(edit self, amount: F64, items: F64) {
+  amount_distance = amount - @amounts.average
+  @amounts.add(amount)
+  @items.add(items)
+  @products += amount_distance * (items - @items.average)
+}
+
+// The items of one trial aren't independent, so the error is that of a ratio of two means. It's
+// infinite until an item has been seen. Here the surprise is one item, and not one trial.
+pub fn PerItem.mean(self, surprise: F64) -> Estimate {
+  require @items.count >= 2.0
+
+  if @items.average == 0.0 {
+    return Estimate { value: 0.0, standard_error: F64.infinity() }
+  }
+
+  n = @items.count
+  ratio = @amounts.average / @items.average
+
+  // This is a sum of squares, so only rounding can take it below 0.
+  residuals = max(@amounts.squares - 2.0 * ratio * @products + ratio * ratio * @items.squares, 0.0)
+  usual_error = (residuals / (n - 1.0) / n).sqrt() / @items.average
+  Estimate { value: ratio, standard_error: max(usual_error, surprise / (n * @items.average)) }
+}

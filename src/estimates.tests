@@ -1,0 +1,64 @@
+fn moments_of(values: [F64]) -> Moments {
+  var moments = Moments.new()
+  for value in values { moments.add(value) }
+  moments
+}
+
+fn Estimate.is_near(self, value: F64, standard_error: F64) -> Bool {
+  @value.is_near(value, 1e-6) and @standard_error.is_near(standard_error, 1e-6)
+}
+
+test "an estimate is withheld only if its error is above the limit" {
+  expect Estimate { value: 5.0, standard_error: 0.1 }.value_within(0.1) == 5.0
+  expect Estimate { value: 5.0, standard_error: 0.10001 }.value_within(0.1) is none
+  expect Estimate { value: 5.0, standard_error: F64.nan() }.value_within(0.1) is none
+}
+
+test "the running moments agree with the textbook's formulas" (a: u8, b: u8, rest: List<u8>) {
+  values = [1e6 + F64(a), 1e6 + F64(b)] + rest.map(value => 1e6 + F64(value))
+  n = F64(values.size)
+  mean = values.sum() / n
+  variance = values.sum(value => (value - mean).powi(2)) / (n - 1.0)
+  fourth_moment = values.sum(value => (value - mean).powi(4)) / n
+  expect moments_of(values).mean(0.0).is_near(mean, (variance / n).sqrt())
+  if variance > 0.0 {
+    variance_of_variance = fourth_moment / n - variance.powi(2) * (n - 3.0) / (n * (n - 1.0))
+    error = (variance_of_variance / (4.0 * variance)).sqrt()
+    expect moments_of(values).standard_deviation(0.0).is_near(variance.sqrt(), error)
+  }
+}
+
+test "the mean per item agrees with the textbook's ratio estimator" (rest: List<(u8, u8)>) {
+  trials = [(3.0, 2.0), (0.0, 0.0)] + rest.map(((amount, items)) => (F64(amount), F64(items)))
+  var per_item = PerItem.new()
+  for (amount, items) in trials { per_item.add(amount, items) }
+
+  n = F64(trials.size)
+  all_items = trials.sum(trial => trial.1)
+  ratio = trials.sum(trial => trial.0) / all_items
+  residuals = trials.sum(((amount, items)) => (amount - ratio * items).powi(2))
+  estimate = per_item.mean(0.0)
+  expect estimate.value.is_near(ratio, 1e-9)
+  expect estimate.standard_error.powi(2)
+    .is_near(residuals * n / (n - 1.0) / all_items.powi(2), 1e-6)
+}
+
+test "trials that all came out the same aren't taken for certainty" {
+  zeros = moments_of(List.filled(100, 0.0))
+  expect zeros.mean(2.0).is_near(0.0, 0.02)
+  expect zeros.standard_deviation(2.0).is_near(0.0, 0.2)
+}
+
+test "with no surprise possible, a constant has no error at all" {
+  constant = moments_of(List.filled(1000, 0.1))
+  expect constant.mean(0.0) == Estimate { value: 0.1, standard_error: 0.0 }
+  expect constant.standard_deviation(0.0) == Estimate { value: 0.0, standard_error: 0.0 }
+}
+
+test "one item, or none, says little about the mean per item" {
+  var per_item = PerItem.new()
+  for _ in 0..99 { per_item.add(0.0, 0.0) }
+  expect per_item.mean(2.0).value_within(F64.max_value()) is none
+  per_item.add(0.1, 1.0)
+  expect per_item.mean(2.0).is_near(0.1, 2.0)
+}
