@@ -52,6 +52,12 @@ pub fn lineage(tree: [Parents], people: [Int]) -> List<Int> {
   parent_graph(tree).postorder(people).map(node => Int(node))
 }
 
+// Whether one is the other's ancestor, or they have an ancestor in common.
+pub fn are_related(tree: [Parents], first: Int, second: Int) -> Bool {
+  first_lineage = Set.of(lineage(tree, [first]))
+  lineage(tree, [second]).any(person => first_lineage.has(person))
+}
+
 // A graph with an edge from each child to each known parent.
 fn parent_graph(tree: [Parents]) -> graph.Graph {
   claim result.node_count == tree.size

@@ -31,6 +31,29 @@ fn renumbered(numbers: Map<Int, Int>, person: Int) -> Int {
   numbers.get(person) else panic("a lineage has everyone, with parents before their children")
 }
 
+// What the tree alone says about the trials, before any are run.
+pub type Prospect =
+  | nothing_shared   // The two are unrelated.
+  | one_copy_shared  // They're parent and child, and aren't related in any other way.
+  | varies
+
+pub fn Family.prospect(self) -> Prospect {
+  if not ancestry.are_related(@members, @first, @second) { return :nothing_shared }
+  if @is_just_parent_of(@first, @second) or @is_just_parent_of(@second, @first) {
+    return :one_copy_shared
+  }
+
+  :varies
+}
+
+// Whether `parent` is a parent of `child`, and is unrelated to the other parent.
+fn Family.is_just_parent_of(self, parent: Int, child: Int) -> Bool {
+  parents = @members[child]
+  if not parents.has(parent) { return false }
+  other = (if parents.father == parent { parents.mother } else { parents.father }) else return true
+  not ancestry.are_related(@members, parent, other)
+}
+
 // Runs one trial, and returns what the two relatives share in it.
 pub fn Family.drop_genes(self, chromosomes: Genome, edit rng: Rng) -> Shared {
   var total = Shared {}, pairs = List<Pair>()

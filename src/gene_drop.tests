@@ -125,3 +125,24 @@ test "any small tree, however inbred, agrees with the exact model" (
     F64(copies.count(n => n == 2)) / 256.0,
   )
 }
+
+test "the tree fixes the outcome just when the exact model does" (
+  links: [(Person, Person); 5],
+  first: Person,
+  second: Person,
+) {
+  tree = small_tree(links)
+  copies = List.filled_by(256, picks => copies_in_common(tree.parents, picks, first, second))
+  expect Family.of(tree, first, second).prospect() == match (copies.min(), copies.max()) {
+    (some(0), some(0)) => Prospect.nothing_shared
+    (some(1), some(1)) => Prospect.one_copy_shared
+    else => Prospect.varies
+  }
+}
+
+test "a parent who's related to the other parent may share more than one copy" {
+  tree = "{three_generations}\nkid me cousin"
+  expect family_of(tree, "kid", "me").prospect() == :varies
+  expect family_of(tree, "dad", "me").prospect() == :one_copy_shared
+  expect family_of(tree, "dad", "mom").prospect() == :nothing_shared
+}
