@@ -1,0 +1,120 @@
+// Runs trials until every estimate is within the error limit, or there are no more to run.
+import parallel
+import random
+import ./estimates { ErrorLimit, Estimate, Moments, PerItem }
+import ./gene_drop { Family }
+import ./genome { Genome }
+import ./sharing { Shared }
+
+// The errors are only looked at between batches, so that a few lucky trials can't end the sampling.
+const batch_size = 1000
+
+pub type TrialLimit = Int
+  where it >= 100, "has to be at least 100, or the trials can't measure their own error"
+
+pub data Settings { seed: Int, max_error: ErrorLimit, max_trials: TrialLimit }
+
+// What's estimated. A spread is a standard deviation from one trial to the next.
+pub type Measure =
+  | fraction
+  | fraction_spread
+  | segments
+  | segments_spread
+  | total_length
+  | total_length_spread
+  | segment_length
+  | chance_of_any
+
+pub data Finding { measure: Measure, estimate: Estimate }
+pub data Sample { trials: Int, findings: List<Finding> }
+
+// Whether no estimate has to be withheld.
+pub fn Sample.is_within(self, limit: ErrorLimit) -> Bool {
+  @findings.all(finding => finding.estimate.standard_error <= limit)
+}
+
+pub fn sample(family: Family, chromosomes: Genome, settings: Settings) -> Sample {
+  claim result.trials <= settings.max_trials
+  claim result.is_within(settings.max_error) or result.trials == settings.max_trials
+
+  surprise = surprise_for(family, chromosomes)
+  var tally = Tally {}, trials = 0
+  loop {
+    count = min(batch_size, settings.max_trials - trials)
+    for shared in run_trials(family, chromosomes, settings.seed, trials, count) {
+      tally.add(shared, chromosomes)
+    }
+
+    trials += count
+    findings =
+      Measure.all.map(measure => Finding { measure, estimate: tally.estimate(measure, surprise) })
+    so_far = Sample { trials, findings }
+    if so_far.is_within(settings.max_error) or trials == settings.max_trials { return so_far }
+  }
+}
+
+// Each trial has a generator of its own, and the outcomes come back in order, so the results don't
+// depend on how many cores share the work.
+fn run_trials(
+  family: Family,
+  chromosomes: Genome,
+  seed: Int,
+  first: Int,
+  count: Size,
+) -> List<Shared> {
+  parallel.filled_by(count, index => {
+    var rng = random.stream(seed, first + index)
+    family.drop_genes(chromosomes, edit rng)
+  })
+}
+
+// How far one more trial could plausibly be from those so far, in each unit. See estimates.stet.
+data Surprise { count: F64, morgans: F64, fraction: F64 }
+
+// That's one segment as long as the longest chromosome, unless the tree fixes every trial's
+// outcome.
+fn surprise_for(family: Family, chromosomes: Genome) -> Surprise {
+  match family.prospect() {
+    :nothing_shared | :one_copy_shared => Surprise { count: 0.0, morgans: 0.0, fraction: 0.0 }
+    :varies => Surprise {
+      count: 1.0,
+      morgans: genome.to_morgans(chromosomes.longest()),
+      fraction: fraction_shared(Shared { segments: 1, length: chromosomes.longest() }, chromosomes),
+    }
+  }
+}
+
+// The part of a person's DNA, counting both copies, that the other person has too.
+fn fraction_shared(shared: Shared, chromosomes: Genome) -> F64 {
+  F64(shared.length + shared.double_length) / F64(2 * chromosomes.total)
+}
+
+type Tally {
+  fraction: Moments = Moments.new(),
+  segments: Moments = Moments.new(),
+  total_length: Moments = Moments.new(),
+  segment_length: PerItem = PerItem.new(),
+  has_any: Moments = Moments.new(),
+}
+
+fn Tally.add(edit self, shared: Shared, chromosomes: Genome) {
+  morgans = genome.to_morgans(shared.length)
+  @fraction.add(fraction_shared(shared, chromosomes))
+  @segments.add(F64(shared.segments))
+  @total_length.add(morgans)
+  @segment_length.add(morgans, F64(shared.segments))
+  @has_any.add(if shared.segments > 0 { 1.0 } else { 0.0 })
+}
+
+fn Tally.estimate(self, measure: Measure, surprise: Surprise) -> Estimate {
+  match measure {
+    :fraction => @fraction.mean(surprise.fraction)
+    :fraction_spread => @fraction.standard_deviation(surprise.fraction)
+    :segments => @segments.mean(surprise.count)
+    :segments_spread => @segments.standard_deviation(surprise.count)
+    :total_length => @total_length.mean(surprise.morgans)
+    :total_length_spread => @total_length.standard_deviation(surprise.morgans)
+    :segment_length => @segment_length.mean(surprise.morgans)
+    :chance_of_any => @has_any.mean(surprise.count)
+  }
+}
