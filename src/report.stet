@@ -1,0 +1,57 @@
+// Lays out the findings for a pair of relatives.
+import unicode
+import ./estimates { ErrorLimit, Estimate }
+import ./sampler { Measure, Sample }
+
+table label(measure: Measure) -> Str {
+  :fraction       => "Fraction of DNA shared"
+  :segments       => "Number of shared segments"
+  :total_length   => "Their total length (morgans)"
+  :segment_length => "Their mean length (morgans)"
+  :chance_of_any  => "Chance of sharing any DNA"
+  :fraction_spread or :segments_spread or :total_length_spread => "  standard deviation"
+}
+
+pub fn unrelated(first: Str, second: Str) -> Text {
+  "{first} and {second} aren't related in this tree, so they share exactly nothing.\n"
+}
+
+pub fn findings(first: Str, second: Str, sample: Sample, limit: ErrorLimit) -> Text {
+  var rows: List<List<Text>> = [["", "estimate", "standard error"]]
+  for finding in sample.findings {
+    rows.push([
+      label(finding.measure),
+      value_text(finding.estimate, limit),
+      error_text(finding.estimate.standard_error, limit),
+    ])
+  }
+
+  "{first} and {second}, from {sample.trials.with_commas()} trials\n"
+    + unicode.format_table(rows, [])
+}
+
+// Rounds the value to as many places as its error has, since later digits are noise.
+fn value_text(estimate: Estimate, limit: ErrorLimit) -> Text {
+  claim if not estimate.standard_error <= limit { result == "withheld" }
+
+  value = estimate.value_within(limit) else return "withheld"
+  if estimate.standard_error == 0.0 { return value.round_to(9).without_exponent() }
+  value.to_fixed(places_for(estimate.standard_error))
+}
+
+// Rounds the error, unless it would then seem to be on the other side of the limit.
+fn error_text(error: F64, limit: ErrorLimit) -> Text {
+  if error == 0.0 { return "0" }
+  if not error.is_finite() { return "unknown" }
+  for places in places_for(error)..=max_places {
+    text = error.to_fixed(places)
+    if text.to_float() is some(rounded) and (rounded <= limit) == (error <= limit) { return text }
+  }
+
+  error.without_exponent()
+}
+
+const max_places = 100  // The most that `to_fixed` can write.
+
+// The number of decimal places that shows the first two digits of a positive error.
+fn places_for(error: F64) -> Int { (1.0 - error.log10().floor()).to_int_clamped(0, max_places) }

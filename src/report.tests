@@ -1,0 +1,44 @@
+import ./estimates { Moments }
+
+// The mean of two trials that are `error` either side of `value` has that standard error.
+fn estimate(value: F64, error: F64) -> Estimate {
+  var moments = Moments.new()
+  moments.add(value - error)
+  moments.add(value + error)
+  moments.mean(0.0)
+}
+
+test "a value has as many places as its error" {
+  expect value_text(estimate(3.14159, 0.0123), 1.0) == "3.142"
+  expect error_text(0.0123, 1.0) == "0.012"
+  expect value_text(estimate(3141.59, 123.4), 200.0) == "3142"
+  expect error_text(123.4, 200.0) == "123"
+  expect value_text(estimate(0.5, 0.0), 1.0) == "0.5"
+  expect error_text(0.0, 1.0) == "0"
+}
+
+test "rounding never makes an error seem to be on the other side of the limit" {
+  expect error_text(0.010004, 0.01) == "0.010004"
+  expect error_text(0.01259, 0.0126) == "0.0126"
+  expect error_text(0.009996, 0.01) == "0.0100"
+}
+
+test "a withheld estimate shows its error, but not its value" {
+  sample = Sample {
+    trials: 2000,
+    findings: [
+      sampler.Finding { measure: :fraction, estimate: estimate(0.25, 0.005) },
+      sampler.Finding { measure: :segments, estimate: estimate(41.0, 0.5) },
+    ],
+  }
+
+  expect findings("ann", "bo", sample, 0.01) == """
+    ann and bo, from 2,000 trials
+                               estimate  standard error
+    Fraction of DNA shared     0.2500    0.0050
+    Number of shared segments  withheld  0.50
+
+    """
+
+  expect error_text(F64.infinity(), 0.01) == "unknown"
+}
