@@ -38,10 +38,7 @@ pub fn refuse_loops(tree: [Parents]) {
   prove has_parents_first(tree, order)
   prove every person in 0..tree.size { is_listed(person, order, order.size) }
   prove every people: List<Int> { not is_loop(tree, people) } by {
-    if is_loop(tree, people) {
-      no_loop_is_listed(tree, order, people, order.size)
-      prove is_listed(people[0], order, order.size)
-    }
+    if is_loop(tree, people) { no_loop_is_listed(tree, order, people, order.size) }
   }
 }
 

@@ -51,10 +51,11 @@ pub fn compare(a: Pair, b: Pair) -> Shared {
   // Each strand's current piece.
   var a_paternal = 0, a_maternal = 0, b_paternal = 0, b_maternal = 0
   while start < a.paternal.length() {
+    // Each step takes a stretch on which no source changes, and counts it as if place by place.
+    invariant is_found_before(found, a, b, start)
     invariant 0 <= found.double_length <= found.length <= start <= a.paternal.length()
     invariant 0 <= found.segments <= found.length and (found.segments == 0) == (found.length == 0)
     invariant if is_in_segment { found.segments > 0 }
-    invariant is_found_before(found, a, b, start)
     invariant is_in_segment == (start > 0 and copies_at(a, b, start - 1) > 0)
     invariant is_current(a.paternal, a_paternal, start), is_current(a.maternal, a_maternal, start)
     invariant is_current(b.paternal, b_paternal, start), is_current(b.maternal, b_maternal, start)

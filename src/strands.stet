@@ -131,6 +131,5 @@ fn copy_stretch(from: Strand, start: Int, end: Length, edit pieces: List<Piece>)
     index += 1
   }
 
-  proof piece_covers(from, index)
   pieces.push(Piece { end, source: from.pieces[index].source })
 }

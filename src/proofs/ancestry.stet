@@ -17,10 +17,5 @@ proof fn no_loop_is_listed(tree: [Parents], order: [u32], people: List<Int>, cou
   require has_parents_first(tree, order), is_loop(tree, people), 0 <= count <= order.size
   claim every k in 0..people.size { not is_listed(people[k], order, count) }
 
-  if count > 0 {
-    no_loop_is_listed(tree, order, people, count - 1)
-    prove every k in 0..people.size - 1 { people[k] != order[count - 1] } by {
-      prove not is_listed(people[k + 1], order, count - 1)
-    }
-  }
+  if count > 0 { no_loop_is_listed(tree, order, people, count - 1) }
 }
