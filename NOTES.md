@@ -20,3 +20,24 @@
    changes copy as often as the chromosome's length says.
 6. Relatives are counted as sharing DNA exactly where they have it from the same source. Unknown
    parents never make two people related.
+
+## Other rules
+- A standard error is never less than the amount by which one more surprising trial would move the
+  estimate: one that differs by a segment as long as the longest chromosome. So trials that all come
+  out the same don't give an error of 0. This overstates the error for very distant relatives, or
+  for a chromosome of hundreds of morgans, until enough trials have run.
+- The error is 0 only where the tree fixes the outcome: for a parent and child who aren't otherwise
+  related. Unrelated people get one line that says so, and no trials.
+- The mean length is that of all the trials' segments together. Until a segment is seen, its error is
+  "unknown" and it's withheld.
+- A withheld estimate still shows its error. Errors are rounded to two digits or to a whole number,
+  with more digits if rounding would cross the limit. A value is rounded to its error's second digit.
+- Each pair is sampled by itself. Its results don't depend on the other names, on the order of the
+  tree's lines or on people who aren't its ancestors. They do depend on which of the two is named
+  first, and on the order of the chromosomes.
+- The whole tree is checked, even the parts that the chosen relatives don't descend from. If there
+  are several loops, one is shown.
+- Names are case-sensitive. A person or a chromosome that's listed twice, the same person as both
+  parents, and a relative who's named twice are refused. Nobody's sex is checked.
+- Lengths are rounded to a billionth of a morgan, and can't be 0. They may add up to a million
+  morgans, which keeps every place exact, and refuses lengths that were given in base pairs.
