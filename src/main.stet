@@ -39,8 +39,23 @@ data Refusal { file: Text, reason: Text }
 data Relative { name: Text, number: Int }
 data Comparison { text: Text, is_all_shown: Bool }
 
+// Whether every report so far has shown all of its estimates.
+spec fn is_nothing_withheld() -> Bool {
+  every report.findings(_, _, sample, limit) returned _ { sampler.withholds_nothing(sample, limit) }
+}
+
 // Prints a report for each pair, and returns whether every estimate could be shown.
 fn compare_all(options: Options) -> Bool {
+  claim if succeeds { result == is_nothing_withheld() }
+
+  // The sampling and the reports go by what the command line asked for.
+  claim before report.findings(_, _, _, limit) { identical(limit, options.max_error) }
+  claim before sampler.sample(_, _, used) {
+    identical(used.max_error, options.max_error)
+      and used.max_trials == options.max_trials
+      and used.seed == options.seed
+  }
+
   tree_text = io.read_text(options.tree.path())
   tree = pedigree.read(tree_text) catch problem {
     fail Refusal { file: options.tree.text(), reason: problem.text() }
@@ -85,6 +100,8 @@ fn compare(
   second: Relative,
   settings: Settings,
 ) -> Comparison uses nothing {
+  claim result.is_all_shown == is_nothing_withheld()
+
   family = Family.of(tree, first.number, second.number)
   first_name = printf.replace_control_chars(first.name)
   second_name = printf.replace_control_chars(second.name)
@@ -100,6 +117,11 @@ fn compare(
 }
 
 fn main() -> u8 {
+  // Unless an input is refused, the exit code says whether any report withheld an estimate.
+  claim if compare_all returned _ {
+    result == if is_nothing_withheld() { 0 } else { 3 }
+  }
+
   options = cli.read<Options>("kinship") catch e { return cli.report(e) }
   is_all_shown = compare_all(options) catch e {
     return match e {

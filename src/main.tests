@@ -51,11 +51,52 @@ test "each pair gets the report that it would get alone" with scenarios {
   })
 }
 
-test "one withheld estimate sets the exit code, though later pairs are shown" with scenarios {
+test "a withheld estimate sets the exit code, whichever pair it's in" with scenarios {
+  names = each("ann bo dad", "ann dad bo", "dad ann bo")
   with_tool(() => {
-    expect run_command(
-      "tree lengths ann bo dad --seed 1 --max-error 1e-9 --max-trials 100"
-    ).exit_code == 3
+    expect run_command("tree lengths {names} --seed 1 --max-error 1e-9 --max-trials 100").exit_code
+      == 3
+  })
+}
+
+// A row of a printed table. The value is none if it's withheld, and the error if it's unknown.
+data Row { value: F64?, error: F64? }
+
+fn rows_of(stdout: Str) -> List<Row> {
+  stdout.lines()[2..].map(line => {
+    [.., value, error] = line.words().list() else panic("a row ends with two cells")
+    Row { value: value.to_float(), error: error.to_float() }
+  })
+}
+
+test "the cells, the trials and the exit code agree, with the limit at each error" with scenarios {
+  // These differ in which estimates are the last to settle.
+  lengths = each(chromosome_file, "1 0.01", "1 12")
+  with_tool(() => {
+    write_file("lengths", lengths)
+    command = "tree lengths ann bo --seed 1 --max-trials 1100 --max-error"
+    first_batch = rows_of(run_command("{command} 100").stdout)
+    for error in first_batch.filter_map(row => row.error) {
+      // A printed error is within 5% of the real one, so these are just below and just above it.
+      for limit in [error * 0.9, error * 1.1] {
+        run = run_command("{command} {limit}")
+        rows = rows_of(run.stdout)
+        expect rows.size == 8
+        expect rows.all(row => (row.value is not none) == (row.error is some(e) and e <= limit))
+        if rows.any(row => row.value is none) {
+          expect run.exit_code == 3 and run.stdout.contains("from 1,100 trials")
+        } else {
+          expect run.exit_code == 0 and run.stderr == ""
+        }
+      }
+    }
+  })
+}
+
+test "the exit code is 0 if the last trial allowed brings every error within the limit"
+    with scenarios {
+  with_tool(() => {
+    expect run_command("tree lengths ann bo --seed 1 --max-error 1 --max-trials 100").exit_code == 0
   })
 }
 

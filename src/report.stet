@@ -17,6 +17,18 @@ pub fn unrelated(first: Str, second: Str) -> Text {
 }
 
 pub fn findings(first: Str, second: Str, sample: Sample, limit: ErrorLimit) -> Text {
+  // Below the heading, each finding has a row with its own label, value and error.
+  claim any unicode.format_table(cells, _) returned text {
+    result.ends_with(text)
+      and cells.size == sample.findings.size + 1
+      and every index, finding in sample.findings {
+        cells[index + 1].size == 3
+          and cells[index + 1][0] == label(finding.measure)
+          and cells[index + 1][1] == value_text(finding.estimate, limit)
+          and cells[index + 1][2] == error_text(finding.estimate.standard_error, limit)
+      }
+  }
+
   var rows: List<List<Text>> = [["", "estimate", "standard error"]]
   for finding in sample.findings {
     rows.push([
@@ -30,13 +42,20 @@ pub fn findings(first: Str, second: Str, sample: Sample, limit: ErrorLimit) -> T
     + unicode.format_table(rows, [])
 }
 
-// Rounds the value to as many places as its error has, since later digits are noise.
 fn value_text(estimate: Estimate, limit: ErrorLimit) -> Text {
   claim if not estimate.standard_error <= limit { result == "withheld" }
+  claim if estimate.value_within(limit) is some(shown) {
+    result == rounded_text(shown, estimate.standard_error)
+  }
 
   value = estimate.value_within(limit) else return "withheld"
-  if estimate.standard_error == 0.0 { return value.round_to(9).without_exponent() }
-  value.to_fixed(places_for(estimate.standard_error))
+  rounded_text(value, estimate.standard_error)
+}
+
+// Rounds the value to as many places as its error has, since later digits are noise.
+fn rounded_text(value: F64, error: F64) -> Text {
+  if error == 0.0 { return value.round_to(9).without_exponent() }
+  value.to_fixed(places_for(error))
 }
 
 // Rounds the error, unless it would then seem to be on the other side of the limit.

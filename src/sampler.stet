@@ -28,14 +28,28 @@ pub type Measure =
 pub data Finding { measure: Measure, estimate: Estimate }
 pub data Sample { trials: Int, findings: List<Finding> }
 
+// Whether every estimate's value is given out. Claims use this and not `is_within`, so that a slip
+// there can't change them too.
+pub spec fn withholds_nothing(sample: Sample, limit: ErrorLimit) -> Bool {
+  every finding in sample.findings { finding.estimate.value_within(limit) is not none }
+}
+
 // Whether no estimate has to be withheld.
 pub fn Sample.is_within(self, limit: ErrorLimit) -> Bool {
+  claim result == withholds_nothing(self, limit)
+
   @findings.all(finding => finding.estimate.standard_error <= limit)
 }
 
 pub fn sample(family: Family, chromosomes: Genome, settings: Settings) -> Sample {
-  claim result.trials <= settings.max_trials
-  claim result.is_within(settings.max_error) or result.trials == settings.max_trials
+  // There's a finding for each measure.
+  claim result.findings.size == Measure.all.size
+  claim every index, finding in result.findings { finding.measure == Measure.all[index] }
+
+  // It only stops short of the trial limit after a whole batch, and with nothing to withhold.
+  claim 0 < result.trials <= settings.max_trials
+  claim result.trials == settings.max_trials
+    or (result.trials % batch_size == 0 and withholds_nothing(result, settings.max_error))
 
   surprise = surprise_for(family, chromosomes)
   var tally = Tally {}, trials = 0

@@ -22,6 +22,31 @@ test "sampling stops after the first batch that brings every error within the li
   expect not earlier.is_within(0.01)
 }
 
+// An estimate whose standard error is exactly `error`.
+fn estimate_with(error: F64) -> Estimate {
+  var moments = Moments.new()
+  moments.add(-error)
+  moments.add(error)
+  moments.mean(0.0)
+}
+
+test "any one estimate that's above the limit keeps the sampling going" {
+  worst = each(Measure.all)
+  findings = Measure.all.map(measure => Finding {
+    measure,
+    estimate: estimate_with(if measure == worst { 2.0 } else { 1.0 }),
+  })
+
+  expect not Sample { trials: 1000, findings }.is_within(1.999)
+  expect Sample { trials: 1000, findings }.is_within(2.0)
+}
+
+test "the errors are looked at after every 1,000 trials" {
+  // The count's error is about 0.79 divided by the root of the number of trials.
+  (limit, trials) = each((1.0, 1000), (0.021, 2000), (0.016, 3000))
+  expect sample(half_siblings(), genome.read("1 1"), settings(limit, 9000)).trials == trials
+}
+
 test "sampling ends at the trial limit, even partway through a batch" {
   max_trials = each(100, 1000, 2345)
   expect sample(half_siblings(), genome.read("1 1"), settings(1e-9, max_trials)).trials
