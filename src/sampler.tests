@@ -5,9 +5,13 @@ fn relatives(tree: Str) -> Family { Family.of(pedigree.read(tree), 0, 1) }
 
 fn half_siblings() -> Family { relatives("a dad ?\nb dad ?\ndad") }
 
+fn value_of(estimate: Estimate) -> F64 {
+  estimate.value_within(F64.infinity()) else panic("no limit")
+}
+
 fn Sample.get(self, measure: Measure) -> (F64, F64) {
   estimate = @findings[Int(measure)].estimate
-  (estimate.value_within(F64.infinity()) else panic("no limit"), estimate.standard_error)
+  (value_of(estimate), estimate.standard_error)
 }
 
 fn settings(max_error: ErrorLimit, max_trials: TrialLimit, seed: Int = 1) -> Settings {
@@ -67,14 +71,69 @@ test "a parent and child need no allowance for error" {
     == [0.5, 0.0, 2.0, 0.0, 4.0, 0.0, 2.0, 1.0]
 }
 
-test "distant cousins who shared nothing in the trials aren't said to share exactly nothing" {
-  var tree = "a0 a1 ?\nb0 b1 ?\na20 root ?\nb20 root ?\nroot\n"
-  for n in 1..20 { tree.add("a{n} a{n + 1} ?\nb{n} b{n + 1} ?\n") }
+// A tree in which the first two people have just one ancestor in common. At degree 0, they're half
+// siblings.
+fn half_cousins(degree: Int) -> Text {
+  var tree = ""
+  for n in 0..degree { tree.add("a{n} a{n + 1} ?\nb{n} b{n + 1} ?\n") }
 
-  found = sample(relatives(tree), genome.read("1 1"), settings(0.1, 2000))
+  tree + "a{degree} root ?\nb{degree} root ?\nroot\n"
+}
+
+test "distant cousins who shared nothing in the trials aren't said to share exactly nothing" {
+  found = sample(relatives(half_cousins(20)), genome.read("1 1"), settings(0.1, 2000))
   expect found.trials == 2000
   expect found.get(:chance_of_any) == (0.0, 1.0 / 2000.0)
   expect found.findings.all(finding => finding.estimate.standard_error > 0.0)
+}
+
+// The longest is 3 morgans, and is neither the first nor the last. It's 0.3 of a person's DNA.
+const uneven_chromosomes = "1 0.5\n2 3\n3 1.5"
+
+test "if nothing was shared, each error is the floor, in that estimate's own unit" {
+  found = sample(relatives(half_cousins(20)), genome.read(uneven_chromosomes), settings(1.0, 400))
+
+  // One trial in 400 moves a mean by 1/400 of its size, and a standard deviation by 1/20.
+  (measure, floor) = each(
+    (Measure.fraction, 0.3 / 400.0),
+    (Measure.fraction_spread, 0.3 / 20.0),
+    (Measure.segments, 1.0 / 400.0),
+    (Measure.segments_spread, 1.0 / 20.0),
+    (Measure.total_length, 3.0 / 400.0),
+    (Measure.total_length_spread, 3.0 / 20.0),
+    (Measure.chance_of_any, 1.0 / 400.0),
+  )
+
+  expect found.get(measure).0 == 0.0
+  expect found.get(measure).1.is_near(floor, 1e-12)
+}
+
+test "if a few segments were shared, their mean length's error is the floor" {
+  found = sample(relatives(half_cousins(4)), genome.read(uneven_chromosomes), settings(1e-9, 400))
+  segments_seen = found.get(:segments).0 * 400.0
+  expect segments_seen >= 2.0
+  expect found.get(:segment_length).1.is_near(3.0 / segments_seen, 1e-12)
+}
+
+test "no error is less than one more trial with the longest segment would move its estimate" (
+  millimorgans: List<u8>,
+) {
+  chromosomes = genome.read(uneven_chromosomes)
+  var tally = Tally {}
+  for _ in 0..100 { tally.add(Shared {}, chromosomes) }
+  for length in millimorgans.filter(length => length > 0) {
+    tally.add(Shared { segments: 1, length: Int(length) * 1_000_000 }, chromosomes)
+  }
+
+  var surprised = copy tally
+  surprised.add(Shared { segments: 1, length: 3_000_000_000 }, chromosomes)
+
+  surprise = surprise_for(half_siblings(), chromosomes)
+  for measure in Measure.all {
+    estimate = tally.estimate(measure, surprise)
+    move = value_of(surprised.estimate(measure, surprise)) - value_of(estimate)
+    expect estimate.standard_error >= move.abs()
+  }
 }
 
 // The exact answers for half siblings with one chromosome of one morgan. They start out sharing
