@@ -1,4 +1,5 @@
 import random
+import ./exact_model
 
 const three_generations = """
   grandpa
@@ -68,24 +69,6 @@ test "well-known relatives share what the textbook says" {
   )
 }
 
-// An exact model, for any small tree. At one place, each of the tree's transmissions picks one of
-// the parent's copies, and all the combinations of picks are equally likely. A bit of `picks`
-// stands for each of a person's copies. Along the chromosome, each pick flips once in a morgan.
-fn source(tree: [Parents], picks: Int, person: Int, side: Int) -> Int {
-  parent = (if side == 0 { tree[person].father } else { tree[person].mother })
-    else return 2 * person + side
-  source(tree, picks, parent, (picks >> (2 * person + side - 2)) & 1)
-}
-
-fn copies_in_common(tree: [Parents], picks: Int, first: Int, second: Int) -> Int {
-  var unmatched: List<Int> = [source(tree, picks, second, 0), source(tree, picks, second, 1)]
-  for side in 0..2 {
-    if unmatched.find(source(tree, picks, first, side)) is some(at) { _ = unmatched.remove(at) }
-  }
-
-  2 - unmatched.size
-}
-
 type Person = Int where 0 <= it < 5
 
 // Five people, whose parents come before them. Any other parent is taken to be unknown.
@@ -106,23 +89,13 @@ test "any small tree, however inbred, agrees with the exact model" (
   second: Person,
 ) {
   tree = small_tree(links)
-  copies = List.filled_by(256, picks => copies_in_common(tree.parents, picks, first, second))
-  var segment_starts = copies.count(n => n > 0)
-  for picks in 0..256 {
-    for bit in 0..8 {
-      if copies[picks] == 0 and copies[picks ^ (1 << bit)] > 0 { segment_starts += 1 }
-    }
-  }
-
+  exact = exact_model.sharing(tree.parents, first, second, [1.0])
   all = trials(Family.of(tree, first, second), genome.read("1 1"), 1000)
-  expect averages(all.map(shared => F64(shared.segments)), F64(segment_starts) / 256.0)
-  expect averages(
-    all.map(shared => F64(shared.length) / 1e9),
-    F64(copies.count(n => n > 0)) / 256.0,
-  )
+  expect averages(all.map(shared => F64(shared.segments)), exact.segments.mean)
+  expect averages(all.map(shared => F64(shared.length) / 1e9), exact.length.mean)
   expect averages(
     all.map(shared => F64(shared.double_length) / 1e9),
-    F64(copies.count(n => n == 2)) / 256.0,
+    exact.both_copies.mean - exact.length.mean,
   )
 }
 
@@ -132,7 +105,7 @@ test "the tree fixes the outcome just when the exact model does" (
   second: Person,
 ) {
   tree = small_tree(links)
-  copies = List.filled_by(256, picks => copies_in_common(tree.parents, picks, first, second))
+  copies = exact_model.copies_by_picks(tree.parents, first, second)
   expect Family.of(tree, first, second).prospect() == match (copies.min(), copies.max()) {
     (some(0), some(0)) => Prospect.nothing_shared
     (some(1), some(1)) => Prospect.one_copy_shared

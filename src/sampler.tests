@@ -1,3 +1,4 @@
+import ./exact_model
 import ./pedigree
 
 // The first two people in the tree.
@@ -138,7 +139,7 @@ test "no error is less than one more trial with the longest segment would move i
 
 // The exact answers for half siblings with one chromosome of one morgan. They start out sharing
 // with a chance of 1/2, and that flips twice in a morgan.
-fn exact(measure: Measure) -> F64 {
+fn half_sibling_formula(measure: Measure) -> F64 {
   length_spread = ((3.0 + (-4.0).exp()) / 32.0).sqrt()
   match measure {
     :fraction => 0.25
@@ -152,15 +153,61 @@ fn exact(measure: Measure) -> F64 {
   }
 }
 
-test "over many seeds, each estimate misses the truth by as much as its standard error says" {
-  chromosomes = genome.read("1 1")
-  samples =
-    List.filled_by(300, seed => sample(half_siblings(), chromosomes, settings(0.02, 9000, seed)))
-  for measure in Measure.all {
-    misses = samples.map(found => (found.get(measure).0 - exact(measure)) / found.get(measure).1)
+// The exact answer for each measure, for the first two people in the tree.
+fn exact_answers(tree: Str, chromosomes: Genome) -> List<F64> {
+  lengths = chromosomes.lengths.map(length => F64(length) / 1e9)
+  exact = exact_model.sharing(pedigree.read(tree).parents, 0, 1, lengths)
+  Measure.all.map(measure => match measure {
+    :fraction => exact.both_copies.mean / (2.0 * lengths.sum())
+    :fraction_spread => exact.both_copies.variance.sqrt() / (2.0 * lengths.sum())
+    :segments => exact.segments.mean
+    :segments_spread => exact.segments.variance.sqrt()
+    :total_length => exact.length.mean
+    :total_length_spread => exact.length.variance.sqrt()
+    :segment_length => exact.length.mean / exact.segments.mean
+    :chance_of_any => 1.0 - exact.chance_of_none
+  })
+}
 
+test "the exact model agrees with formulas that were worked out by hand" {
+  answers = exact_answers(half_cousins(0), genome.read("1 1"))
+  for measure in Measure.all {
+    expect answers[Int(measure)].is_near(half_sibling_formula(measure), 1e-9)
+  }
+
+  expect exact_answers(half_cousins(5), genome.read("1 1"))[Int(Measure.segments)]
+    .is_near(13.0 / 2048.0, 1e-9)
+}
+
+// For each of these, every estimate varies enough for its error to be above the floor.
+table Case             | tree: Str                          | lengths: Str {
+  half_siblings        | "a dad ?\nb dad ?\ndad"            | "1 1"
+  several_chromosomes  | "a dad ?\nb dad ?\ndad"            | "1 0.1\n2 0.4\n3 0.2"
+  siblings             | "a dad mom\nb dad mom\ndad\nmom"   | "1 0.2\n2 0.1"
+  double_first_cousins | double_first_cousins               | "1 0.3\n2 0.2"
+  inbred_uncle         | "a c d\nb e f\nc e f\nd e ?\ne\nf" | "1 0.2\n2 0.1"
+}
+
+const double_first_cousins = "a c e\nb d f\nc g h\nd g h\ne i j\nf i j\ng\nh\ni\nj"
+
+// For each measure, how many standard errors it is from the exact answer with each seed.
+fn misses(tree: Str, lengths: Str, limits: Settings, seeds: Size) -> List<List<F64>> {
+  family = relatives(tree)
+  chromosomes = genome.read(lengths)
+  samples = List.filled_by(seeds, seed => sample(family, chromosomes, Settings { ..limits, seed }))
+  answers = exact_answers(tree, chromosomes)
+  Measure.all.map(measure => samples.map(found => {
+    (value, error) = found.get(measure)
+    (value - answers[Int(measure)]) / error
+  }))
+}
+
+test "over many seeds, each estimate misses the truth by as much as its standard error says" {
+  set_time_limit(120s)
+  case = each(Case.all)
+  for by_seed in misses(case.tree, case.lengths, settings(0.02, 9000), 300) {
     // Each tolerance is about three and a half standard errors.
-    expect (misses.sum() / 300.0).is_near(0.0, 0.2)
-    expect (misses.sum(miss => miss * miss) / 300.0).sqrt().is_near(1.0, 0.15)
+    expect (by_seed.sum() / 300.0).is_near(0.0, 0.2)
+    expect (by_seed.sum(miss => miss * miss) / 300.0).sqrt().is_near(1.0, 0.15)
   }
 }
