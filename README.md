@@ -9,15 +9,15 @@ random patchwork of each parent's pair, and the two relatives are compared.
 
     $ tmp/main examples/family.txt examples/human.txt cleo dan --seed 1 --max-error 0.01
     cleo and dan, from 287,000 trials
-                                  estimate   standard error
-    Fraction of DNA shared        0.125087   0.000040
-      standard deviation          0.021537   0.000028
-    Number of shared segments     40.9555    0.0100
-      standard deviation          5.3496     0.0071
-    Their total length (morgans)  8.8687     0.0029
-      standard deviation          1.5270     0.0020
-    Their mean length (morgans)   0.216545   0.000061
-    Chance of sharing any DNA     1.0000000  0.0000035
+                                  estimate  standard error
+    Fraction of DNA shared        0.125087  0.000040
+      standard deviation          0.021537  0.000028
+    Number of shared segments     40.9555   0.0100
+      standard deviation          5.3496    0.0071
+    Their total length (morgans)  8.8687    0.0029
+      standard deviation          1.5270    0.0020
+    Their mean length (morgans)   0.216545  0.000061
+    Chance of sharing any DNA     1.000000  0.000010
 
 Name more than two relatives to get a table for each pair.
 

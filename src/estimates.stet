@@ -45,11 +45,16 @@ pub fn Moments.add(edit self, value: F64) {
   @count = n
 }
 
+// The usual error shrinks with the number of times that a rare outcome was seen, so it's smallest
+// just when the mean is furthest too low. Allowing for this many surprises covers that.
+const surprises_in_mean = 3.0
+
 pub fn Moments.mean(self, surprise: F64) -> Estimate {
   require @count >= 2.0
 
   usual_error = (@variance() / @count).sqrt()
-  Estimate { value: @average, standard_error: max(usual_error, surprise / @count) }
+  least_error = surprises_in_mean * surprise / @count
+  Estimate { value: @average, standard_error: max(usual_error, least_error) }
 }
 
 // Its error comes from the variance of the sample variance, by the delta method. That doesn't

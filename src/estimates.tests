@@ -45,8 +45,15 @@ test "the mean per item agrees with the textbook's ratio estimator" (rest: List<
 
 test "trials that all came out the same aren't taken for certainty" {
   zeros = moments_of(List.filled(100, 0.0))
-  expect zeros.mean(2.0).is_near(0.0, 0.02)
+  expect zeros.mean(2.0).is_near(0.0, 0.06)
   expect zeros.standard_deviation(2.0).is_near(0.0, 0.2)
+}
+
+test "the floor still holds once a rare outcome has come up" {
+  // The usual errors would be 0.01 and about 0.05.
+  once = moments_of(List.filled(99, 0.0) + [1.0])
+  expect once.mean(1.0).is_near(0.01, 0.03)
+  expect once.standard_deviation(2.0).is_near(0.1, (0.05).sqrt() - 0.1)
 }
 
 test "with no surprise possible, a constant has no error at all" {

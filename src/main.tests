@@ -25,7 +25,7 @@ test "an estimate that's too uncertain is withheld, and the others are shown" wi
     Their total length (morgans)  1.8818    0.0092
       standard deviation          0.4094    0.0063
     Their mean length (morgans)   0.4682    0.0048
-    Chance of sharing any DNA     1.00000   0.00050
+    Chance of sharing any DNA     1.0000    0.0015
 
     """
 

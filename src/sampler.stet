@@ -120,12 +120,16 @@ fn Tally.add(edit self, shared: Shared, chromosomes: Genome) {
   @has_any.add(if shared.segments > 0 { 1.0 } else { 0.0 })
 }
 
+// Distant relatives who share a segment often share another nearby. Much of the count's spread
+// comes from those trials, which may not have come up yet, so its surprise is a cluster this large.
+const segments_in_cluster = 3.0
+
 fn Tally.estimate(self, measure: Measure, surprise: Surprise) -> Estimate {
   match measure {
     :fraction => @fraction.mean(surprise.fraction)
     :fraction_spread => @fraction.standard_deviation(surprise.fraction)
     :segments => @segments.mean(surprise.count)
-    :segments_spread => @segments.standard_deviation(surprise.count)
+    :segments_spread => @segments.standard_deviation(segments_in_cluster * surprise.count)
     :total_length => @total_length.mean(surprise.morgans)
     :total_length_spread => @total_length.standard_deviation(surprise.morgans)
     :segment_length => @segment_length.mean(surprise.morgans)

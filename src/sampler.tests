@@ -84,7 +84,7 @@ fn half_cousins(degree: Int) -> Text {
 test "distant cousins who shared nothing in the trials aren't said to share exactly nothing" {
   found = sample(relatives(half_cousins(20)), genome.read("1 1"), settings(0.1, 2000))
   expect found.trials == 2000
-  expect found.get(:chance_of_any) == (0.0, 1.0 / 2000.0)
+  expect found.get(:chance_of_any) == (0.0, 3.0 / 2000.0)
   expect found.findings.all(finding => finding.estimate.standard_error > 0.0)
 }
 
@@ -94,15 +94,15 @@ const uneven_chromosomes = "1 0.5\n2 3\n3 1.5"
 test "if nothing was shared, each error is the floor, in that estimate's own unit" {
   found = sample(relatives(half_cousins(20)), genome.read(uneven_chromosomes), settings(1.0, 400))
 
-  // One trial in 400 moves a mean by 1/400 of its size, and a standard deviation by 1/20.
+  // Three trials in 400 move a mean by 3/400 of their size, and one moves a spread by 1/20 of it.
   (measure, floor) = each(
-    (Measure.fraction, 0.3 / 400.0),
+    (Measure.fraction, 0.3 * 3.0 / 400.0),
     (Measure.fraction_spread, 0.3 / 20.0),
-    (Measure.segments, 1.0 / 400.0),
-    (Measure.segments_spread, 1.0 / 20.0),
-    (Measure.total_length, 3.0 / 400.0),
+    (Measure.segments, 3.0 / 400.0),
+    (Measure.segments_spread, 3.0 / 20.0),
+    (Measure.total_length, 3.0 * 3.0 / 400.0),
     (Measure.total_length_spread, 3.0 / 20.0),
-    (Measure.chance_of_any, 1.0 / 400.0),
+    (Measure.chance_of_any, 3.0 / 400.0),
   )
 
   expect found.get(measure).0 == 0.0
@@ -179,7 +179,7 @@ test "the exact model agrees with formulas that were worked out by hand" {
     .is_near(13.0 / 2048.0, 1e-9)
 }
 
-// For each of these, every estimate varies enough for its error to be above the floor.
+// These have no rare outcomes, so the errors should be neither too small nor too large.
 table Case             | tree: Str                          | lengths: Str {
   half_siblings        | "a dad ?\nb dad ?\ndad"            | "1 1"
   several_chromosomes  | "a dad ?\nb dad ?\ndad"            | "1 0.1\n2 0.4\n3 0.2"
@@ -209,5 +209,25 @@ test "over many seeds, each estimate misses the truth by as much as its standard
     // Each tolerance is about three and a half standard errors.
     expect (by_seed.sum() / 300.0).is_near(0.0, 0.2)
     expect (by_seed.sum(miss => miss * miss) / 300.0).sqrt().is_near(1.0, 0.15)
+  }
+}
+
+// Half cousins, for whom some outcome comes up in only about 3 to 20 of the trials.
+table RareCase       | degree: Int | lengths: Str   | trials: TrialLimit {
+  fifth_cousins      | 5           | "1 1"          | 1000
+  often_none_seen    | 5           | "1 1"          | 500
+  clustered_segments | 3           | "1 1"          | 100
+  just_above_floor   | 3           | "1 1"          | 300
+  short_chromosome   | 3           | "1 0.01"       | 400
+  two_chromosomes    | 4           | "1 0.3\n2 1.2" | 200
+  rarely_nothing     | 0           | "1 1"          | 100
+}
+
+// A floor may overstate an error, so this only looks for errors that are too small.
+test "when an outcome is rare, at most 2% of seeds miss the truth by three standard errors" {
+  set_time_limit(120s)
+  case = each(RareCase.all)
+  for by_seed in misses(half_cousins(case.degree), case.lengths, settings(1e-9, case.trials), 400) {
+    expect by_seed.count(miss => not miss.abs() <= 3.0) <= 8
   }
 }
