@@ -108,6 +108,39 @@ test "unrelated people share exactly nothing" with scenarios {
   })
 }
 
+// An escape, its one-character form, a bell, a delete and a change of direction.
+const controls = ["\u{1b}", "\u{9b}", "\u{7}", "\u{7f}", "\u{202e}"]
+
+test "a control character in either name never reaches the terminal" with scenarios {
+  control = each(controls)
+  with_tool(() => {
+    (a, b, c) = ("a{control}", "{control}b", "c{control}c")
+    write_file("tree", "{a}\n{b} {a} ?\n{c}\n")
+    stdout = run_command("tree lengths {a} {b} {c} --seed 1 --max-error 1").stdout
+    expect stdout.lines().filter(line => line.contains(" and ")) == [
+      "a\u{fffd} and \u{fffd}b, from 1,000 trials",
+      "a\u{fffd} and c\u{fffd}c aren't related in this tree, so they share exactly nothing.",
+      "\u{fffd}b and c\u{fffd}c aren't related in this tree, so they share exactly nothing.",
+    ]
+  })
+}
+
+test "a control character in a refusal is escaped" with scenarios {
+  name = "x{each(controls)}"
+  (file, text) = each(
+    ("tree", tree_file),
+    ("tree", "{name} {name} ?"),
+    ("tree", "ann {name} ?"),
+    ("lengths", "{name} 1\n{name} 1"),
+  )
+
+  with_tool(() => {
+    write_file(file, text)
+    run = run_command("tree lengths ann {name} --seed 1 --max-error 1")
+    expect run.exit_code == 1 and run.stderr.contains("x\\") and not run.stderr.contains(name)
+  })
+}
+
 test "a loop is refused and shown, even if it's far from the chosen relatives" with scenarios {
   with_tool(() => {
     write_file("tree", "{tree_file}x y ?\ny ? z\nz x mom\n")
