@@ -32,13 +32,23 @@ pub spec fn reach(pieces: [Piece]) -> Int {
   if pieces.size == 0 { 0 } else { pieces[pieces.size - 1].end }
 }
 
+// Whether this is a whole chromosome, with nothing on it that the parent doesn't have there.
+pub spec fn comes_from(child: Strand, parent: Pair) -> Bool {
+  child.length() == parent.paternal.length() and every place in 0..child.length() {
+    source_at(child.pieces, place) == source_at(parent.paternal.pieces, place)
+      or source_at(child.pieces, place) == source_at(parent.maternal.pieces, place)
+  }
+}
+
 // Draws the copy that a child gets from this parent. It starts on either of the parent's copies.
 pub fn Pair.pass_on(self, edit rng: Rng) -> Strand {
-  // The child gets a whole chromosome, with nothing on it that the parent doesn't have there.
-  claim result.length() == @paternal.length()
-  claim every place in 0..result.length() {
-    source_at(result.pieces, place) == source_at(@paternal.pieces, place)
-      or source_at(result.pieces, place) == source_at(@maternal.pieces, place)
+  claim comes_from(result, self)
+
+  // It changes copy at exactly the switches that were drawn for a chromosome of this length.
+  claim any draw_switches(length, _) returned drawn {
+    length == @paternal.length()
+      and (alternates(result, @paternal, @maternal, drawn)
+        or alternates(result, @maternal, @paternal, drawn))
   }
 
   switches = draw_switches(@paternal.length(), edit rng)
@@ -71,9 +81,7 @@ fn draw_switches(length: Length, edit rng: Rng) -> List<Int> {
 fn recombine(first: Strand, second: Strand, switches: [Int]) -> Strand {
   proved require first.length() == second.length(), are_in_order(switches, first.length())
   claim result.length() == first.length()
-  claim every place in 0..first.length() {
-    source_at(result.pieces, place) == source_after_switches(first, second, switches, place)
-  }
+  claim alternates(result, first, second, switches)
 
   var pieces = List<Piece>(), start = 0
   pieces.reserve(max(first.pieces.size, second.pieces.size) + switches.size)
@@ -101,6 +109,12 @@ fn recombine(first: Strand, second: Strand, switches: [Int]) -> Strand {
 
 spec fn are_in_order(switches: [Int], length: Int) -> Bool {
   switches.is_sorted() and every at in switches { 0 <= at < length }
+}
+
+spec fn alternates(child: Strand, first: Strand, second: Strand, switches: [Int]) -> Bool {
+  every place in 0..first.length() {
+    source_at(child.pieces, place) == source_after_switches(first, second, switches, place)
+  }
 }
 
 spec fn source_after_switches(first: Strand, second: Strand, switches: [Int], place: Int) -> Int {
