@@ -12,9 +12,28 @@ import ./strands { Pair, Strand }
 pub type Family { members: List<Parents>, first: Int, second: Int }
 
 pub fn Family.of(tree: Pedigree, first: Int, second: Int) -> Family {
+  // Only the numbers change: each member has the parents that they have in the tree.
+  claim any ancestry.lineage(_, _) returned lineage {
+    result.members.size == lineage.size
+      and stands_for(result.first, first, lineage)
+      and stands_for(result.second, second, lineage)
+      and every member, parents in result.members {
+        stands_for(parents.father, tree.parents[lineage[member]].father, lineage)
+          and stands_for(parents.mother, tree.parents[lineage[member]].mother, lineage)
+      }
+  }
+
   people = ancestry.lineage(tree.parents, [first, second])
   var numbers = Map<Int, Int>(), members = List<Parents>()
-  for person in people {
+  for index, person in people {
+    invariant members.size == index
+    invariant every listed, number in numbers { stands_for(number, listed, people) }
+    invariant every member, known in members {
+      0 <= people[member] < tree.parents.size
+        and stands_for(known.father, tree.parents[people[member]].father, people)
+        and stands_for(known.mother, tree.parents[people[member]].mother, people)
+    }
+
     parents = tree.parents[person]
     members.push(Parents {
       father: parents.father.map(father => renumbered(numbers, father)),
@@ -25,6 +44,12 @@ pub fn Family.of(tree: Pedigree, first: Int, second: Int) -> Family {
   }
 
   Family { members, first: renumbered(numbers, first), second: renumbered(numbers, second) }
+}
+
+// Whether this member of the family is that person in the tree, or both are unknown.
+spec fn stands_for(member: Int?, person: Int?, lineage: [Int]) -> Bool {
+  number = member else return person is none
+  0 <= number < lineage.size and person == lineage[number]
 }
 
 fn renumbered(numbers: Map<Int, Int>, person: Int) -> Int {
@@ -58,17 +83,39 @@ fn Family.is_just_parent_of(self, parent: Int, child: Int) -> Bool {
 pub fn Family.drop_genes(self, chromosomes: Genome, edit rng: Rng) -> Shared {
   var total = Shared {}, pairs = List<Pair>()
   for length in chromosomes.lengths {
-    pairs.clear()
-    for member, parents in @members {
-      paternal = inherit(pairs, parents.father, length, 2 * member, edit rng)
-      maternal = inherit(pairs, parents.mother, length, 2 * member + 1, edit rng)
-      pairs.push(Pair { paternal, maternal })
-    }
-
+    @drop_chromosome(length, edit pairs, edit rng)
     total.add(sharing.compare(pairs[@first], pairs[@second]))
   }
 
   total
+}
+
+// Replaces `pairs` with each member's copies of one chromosome.
+fn Family.drop_chromosome(self, length: Length, edit pairs: List<Pair>, edit rng: Rng) {
+  claim pairs.size == @members.size
+  claim every member in 0..pairs.size { has_inherited(pairs, member, @members[member], length) }
+
+  pairs.clear()
+  for member, parents in @members {
+    invariant pairs.size == member
+    invariant every done in 0..member { has_inherited(pairs, done, @members[done], length) }
+
+    paternal = inherit(pairs, parents.father, length, 2 * member, edit rng)
+    maternal = inherit(pairs, parents.mother, length, 2 * member + 1, edit rng)
+    pairs.push(Pair { paternal, maternal })
+  }
+}
+
+// Whether this member has one copy from each parent. No two unknown parents have the same label.
+spec fn has_inherited(pairs: [Pair], member: Int, parents: Parents, length: Int) -> Bool {
+  pairs[member].paternal.length() == length
+    and is_from(pairs[member].paternal, pairs, parents.father, 2 * member)
+    and is_from(pairs[member].maternal, pairs, parents.mother, 2 * member + 1)
+}
+
+spec fn is_from(strand: Strand, pairs: [Pair], parent: Int?, label: Int) -> Bool {
+  known = parent else return strand.pieces.size == 1 and strand.pieces[0].source == label
+  0 <= known < pairs.size and strands.comes_from(strand, pairs[known])
 }
 
 // An unknown parent is related to nobody else and has no other child, so nothing can tell their two

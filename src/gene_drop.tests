@@ -42,6 +42,12 @@ test "unknown parents don't make people related" {
   expect trials(family, genome.read("1 2"), 200).all(shared => shared == Shared {})
 }
 
+test "every chromosome is counted, however many there are" {
+  chromosomes = genome.read(List.filled_by(500, number => "{number} 0.25").join("\n"))
+  expect trials(family_of(three_generations, "me", "dad"), chromosomes, 1)
+    == [Shared { segments: 500, length: 125_000_000_000 }]
+}
+
 test "the order of the tree's lines, and people who aren't ancestors, change nothing" {
   shuffled = "me dad ?\naunt grandpa grandma\ngrandma\ndad grandpa grandma\ngrandpa"
   longer = "grandpa\ngrandma\nx\ndad grandpa grandma\naunt grandpa grandma\nme dad ?\nkid me x"
