@@ -42,15 +42,51 @@ pub fn refuse_loops(tree: [Parents]) {
   }
 }
 
+// Whether each of these people is a child of the next.
+spec fn is_line(tree: [Parents], line: [Int]) -> Bool {
+  line.size >= 1
+    and (every person in line { 0 <= person < tree.size })
+    and every i in 1..line.size {
+      tree[line[i - 1]].father == line[i] or tree[line[i - 1]].mother == line[i]
+    }
+}
+
+// Whether `ancestor` is this person, or one of their ancestors.
+spec fn descends_from(tree: [Parents], person: Int, ancestor: Int) -> Bool {
+  any line: List<Int> {
+    is_line(tree, line) and line[0] == person and line[line.size - 1] == ancestor
+  }
+}
+
 // These people and all their ancestors, with parents before their children. The order depends on
 // how they're related, and not on how they're numbered.
 pub fn lineage(tree: [Parents], people: [Int]) -> List<Int> {
+  claim every person in people {
+    every ancestor in 0..tree.size {
+      if descends_from(tree, person, ancestor) { result.has(ancestor) }
+    }
+  }
+
   // allow(slow-guard): checking `people` costs less than the search does.
-  parent_graph(tree).postorder(people).map(node => Int(node))
+  found = parent_graph(tree).postorder(people).map(node => Int(node))
+  prove every person in people { found.has(person) }
+  prove has_all_parents(tree, found)
+  prove every line: List<Int> {
+    if is_line(tree, line) and found.has(line[0]) { found.has(line[line.size - 1]) }
+  } by {
+    line_stays_within(tree, found, line, line.size - 1)
+  }
+
+  found
 }
 
 // Whether one is the other's ancestor, or they have an ancestor in common.
 pub fn are_related(tree: [Parents], first: Int, second: Int) -> Bool {
+  // Relatives are never taken for strangers.
+  claim every ancestor in 0..tree.size {
+    if descends_from(tree, first, ancestor) and descends_from(tree, second, ancestor) { result }
+  }
+
   first_lineage = Set.of(lineage(tree, [first]))
   lineage(tree, [second]).any(person => first_lineage.has(person))
 }

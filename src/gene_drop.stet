@@ -63,6 +63,8 @@ pub type Prospect =
   | varies
 
 pub fn Family.prospect(self) -> Prospect {
+  claim (result == :nothing_shared) == not ancestry.are_related(@members, @first, @second)
+
   if not ancestry.are_related(@members, @first, @second) { return :nothing_shared }
   if @is_just_parent_of(@first, @second) or @is_just_parent_of(@second, @first) {
     return :one_copy_shared

@@ -101,6 +101,7 @@ fn compare(
   settings: Settings,
 ) -> Comparison uses nothing {
   claim result.is_all_shown == is_nothing_withheld()
+  claim before report.unrelated(_, _) { last Family.prospect returned :nothing_shared }
 
   family = Family.of(tree, first.number, second.number)
   first_name = printf.replace_control_chars(first.name)

@@ -19,3 +19,20 @@ proof fn no_loop_is_listed(tree: [Parents], order: [u32], people: List<Int>, cou
 
   if count > 0 { no_loop_is_listed(tree, order, people, count - 1) }
 }
+
+spec fn has_all_parents(tree: [Parents], people: [Int]) -> Bool {
+  every person in people {
+    0 <= person < tree.size
+      and (if tree[person].father is some(father) { people.has(father) })
+      and (if tree[person].mother is some(mother) { people.has(mother) })
+  }
+}
+
+// A line of descent can't lead out of a group that has all of its members' parents.
+proof fn line_stays_within(tree: [Parents], people: [Int], line: [Int], steps: Int) {
+  require has_all_parents(tree, people), is_line(tree, line), people.has(line[0])
+  require 0 <= steps < line.size
+  claim people.has(line[steps])
+
+  if steps > 0 { line_stays_within(tree, people, line, steps - 1) }
+}
