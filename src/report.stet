@@ -62,7 +62,9 @@ fn rounded_text(value: F64, error: F64) -> Text {
 fn error_text(error: F64, limit: ErrorLimit) -> Text {
   if error == 0.0 { return "0" }
   if not error.is_finite() { return "unknown" }
-  for places in places_for(error)..=max_places {
+
+  // At `max_places` the first digits may already be cut off, so that's left to the exact form.
+  for places in places_for(error)..max_places {
     text = error.to_fixed(places)
     if text.to_float() is some(rounded) and (rounded <= limit) == (error <= limit) { return text }
   }

@@ -14,6 +14,7 @@ test "a value has as many places as its error" {
   expect value_text(estimate(3141.59, 123.4), 200.0) == "3142"
   expect error_text(123.4, 200.0) == "123"
   expect value_text(estimate(0.5, 0.0), 1.0) == "0.5"
+  expect value_text(estimate(35.123456789, 0.0), 1.0) == "35.123456789"
   expect error_text(0.0, 1.0) == "0"
 }
 
@@ -21,6 +22,21 @@ test "rounding never makes an error seem to be on the other side of the limit" {
   expect error_text(0.010004, 0.01) == "0.010004"
   expect error_text(0.01259, 0.0126) == "0.0126"
   expect error_text(0.009996, 0.01) == "0.0100"
+}
+
+test "a tiny error isn't rounded to 0" { expect error_text(2e-101, 1.0).to_float() == 2e-101 }
+
+test "any printed error is close to the real one, and on its side of the limit" (
+  digits: u16,
+  distance: i8,
+  places: u8,
+) {
+  unit = (10.0).powi(-Int(places))
+  limit = (F64(digits) + 200.0) * unit
+  error = limit + F64(distance) * unit
+  printed = error_text(error, limit).to_float() else panic("it's a number")
+  expect (printed <= limit) == (error <= limit)
+  expect printed.is_near(error, 0.05 * error)
 }
 
 test "a withheld estimate shows its error, but not its value" {
