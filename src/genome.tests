@@ -5,6 +5,10 @@ test "lengths are read in morgans" {
   expect to_morgans(genome.longest()) == 2.86
 }
 
+test "a length is rounded to the nearest billionth" {
+  expect read("a 0.0000000006\nb 0.0000000014\nc 1.0000000016").lengths == [1, 1, 1_000_000_002]
+}
+
 test "a length that's out of range, or not a number, is refused" {
   length = each("0", "-1", "1e-12", "1000000.1", "248956422", "1e300", "nan", "inf", "2,5", "50cM")
   expect read("1 1\n2 {length}") fails Problem.bad_length(2)

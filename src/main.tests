@@ -51,6 +51,46 @@ test "each pair gets the report that it would get alone" with scenarios {
   })
 }
 
+test "four relatives make six pairs" with scenarios {
+  with_tool(() => {
+    write_file("tree", "a\nb\nc\nd\n")
+    lines = run_command("tree lengths d a c b --seed 1 --max-error 1").stdout
+      .lines()
+      .map(line => copy line)
+    expect lines.filter(line => not line.is_empty()).map(line => copy line.first_bytes(7))
+      == ["d and a", "d and c", "d and b", "a and c", "a and b", "c and b"]
+  })
+}
+
+test "the order of the tree's lines doesn't change a report" with scenarios {
+  with_tool(() => {
+    command = "tree lengths ann bo --seed 1 --max-error 1"
+    report = run_command(command)
+    write_file("tree", "mom\nkid ann ?\nbo dad mom\ndad\nann dad mom\n")
+    expect run_command(command) == report
+  })
+}
+
+test "seeds that differ only in their sign or their high bits give different results"
+    with scenarios {
+  seeds = [1, -1, 1 + (1 << 32), 1 + (1 << 62), Int.max_value(), Int.min_value()]
+  with_tool(() => {
+    runs = seeds.map(seed => run_command("tree lengths ann bo --seed {seed} --max-error 1"))
+    expect runs.all(run => run.exit_code == 0)
+    expect Set.of(runs.map(run => run.stdout)).size == seeds.size
+  })
+}
+
+test "a million trials are the most that run, unless more are asked for" with scenarios {
+  set_time_limit(120s)
+  with_tool(() => {
+    write_file("tree", "a b ?\nb c ?\nc\n")
+    write_file("lengths", "1 0.001")
+    expect run_command("tree lengths a c --seed 1 --max-error 1e-9").stdout
+      .starts_with("a and c, from 1,000,000 trials")
+  })
+}
+
 test "a withheld estimate sets the exit code, whichever pair it's in" with scenarios {
   names = each("ann bo dad", "ann dad bo", "dad ann bo")
   with_tool(() => {
@@ -165,10 +205,12 @@ test "a wrong command line is refused" with scenarios {
   arguments = each(
     "ann --seed 1 --max-error 1",
     "ann ann --seed 1 --max-error 1",
+    "ann bo ann --seed 1 --max-error 1",
     "ann bo --max-error 1",
     "ann bo --seed 1",
     "ann bo --seed 1 --max-error 0",
     "ann bo --seed 1 --max-error nan",
+    "ann bo --seed 1 --max-error inf",  // This would let an unknown error through.
     "ann bo --seed 1 --max-error 1 --max-trials 99",
   )
 
