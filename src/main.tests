@@ -64,8 +64,10 @@ test "four relatives make six pairs" with scenarios {
 
 test "the order of the tree's lines doesn't change a report" with scenarios {
   with_tool(() => {
-    command = "tree lengths ann bo --seed 1 --max-error 1"
+    command = "tree lengths ann bo kid --seed 1 --max-error 1"
+    write_file("tree", "{tree_file}kid ann ?\n")
     report = run_command(command)
+    expect report.exit_code == 0
     write_file("tree", "mom\nkid ann ?\nbo dad mom\ndad\nann dad mom\n")
     expect run_command(command) == report
   })

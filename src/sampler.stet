@@ -51,9 +51,16 @@ pub fn sample(family: Family, chromosomes: Genome, settings: Settings) -> Sample
   claim result.trials == settings.max_trials
     or (result.trials % batch_size == 0 and withholds_nothing(result, settings.max_error))
 
+  // Each batch starts where the last one ended. A trial that ran twice would understate the errors.
+  claim before run_trials(_, _, seed, first, count) {
+    seed == settings.seed and first == batch_size * run_trials.calls.size and count <= batch_size
+  }
+
   surprise = surprise_for(family, chromosomes)
   var tally = Tally {}, trials = 0
   loop {
+    invariant trials == batch_size * run_trials.calls.size
+
     count = min(batch_size, settings.max_trials - trials)
     for shared in run_trials(family, chromosomes, settings.seed, trials, count) {
       tally.add(shared, chromosomes)

@@ -65,6 +65,17 @@ test "a seed repeats its results, and the next seed gives others" {
   expect sample(half_siblings(), chromosomes, settings(0.1, 1000, 6)) != found
 }
 
+test "each trial has the seed's stream of its own number, however late it runs" {
+  first = each(0, 1000, 999_000, 1 << 40)
+  chromosomes = genome.read("1 5")
+  one_by_one = List.filled_by(batch_size, index => {
+    var rng = random.stream(7, first + index)
+    half_siblings().drop_genes(chromosomes, edit rng)
+  })
+
+  expect run_trials(half_siblings(), chromosomes, 7, first, batch_size) == one_by_one
+}
+
 test "a parent and child need no allowance for error" {
   found = sample(relatives("a\nb a ?"), genome.read("1 1\n2 3"), settings(1e-300, 5000))
   expect found.trials == batch_size
