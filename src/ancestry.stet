@@ -13,6 +13,9 @@ pub fn Parents.has(self, person: Int) -> Bool { @father == person or @mother == 
 
 // Whether following these people from child to parent leads back to the first of them.
 pub fn is_loop(tree: [Parents], people: [Int]) -> Bool {
+  claim result
+    == (people.size >= 2 and people[0] == people[people.size - 1] and is_line(tree, people))
+
   people.size >= 2
     and people[0] == people[people.size - 1]
     and people.all(person => 0 <= person < tree.size)
