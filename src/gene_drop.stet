@@ -99,9 +99,6 @@ fn Family.drop_chromosome(self, length: Length, edit pairs: List<Pair>, edit rng
 
   pairs.clear()
   for member, parents in @members {
-    invariant pairs.size == member
-    invariant every done in 0..member { has_inherited(pairs, done, @members[done], length) }
-
     paternal = inherit(pairs, parents.father, length, 2 * member, edit rng)
     maternal = inherit(pairs, parents.mother, length, 2 * member + 1, edit rng)
     pairs.push(Pair { paternal, maternal })

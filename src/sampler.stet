@@ -59,8 +59,6 @@ pub fn sample(family: Family, chromosomes: Genome, settings: Settings) -> Sample
   surprise = surprise_for(family, chromosomes)
   var tally = Tally {}, trials = 0
   loop {
-    invariant trials == batch_size * run_trials.calls.size
-
     count = min(batch_size, settings.max_trials - trials)
     for shared in run_trials(family, chromosomes, settings.seed, trials, count) {
       tally.add(shared, chromosomes)

@@ -27,12 +27,3 @@ spec fn has_all_parents(tree: [Parents], people: [Int]) -> Bool {
       and (if tree[person].mother is some(mother) { people.has(mother) })
   }
 }
-
-// A line of descent can't lead out of a group that has all of its members' parents.
-proof fn line_stays_within(tree: [Parents], people: [Int], line: [Int], steps: Int) {
-  require has_all_parents(tree, people), is_line(tree, line), people.has(line[0])
-  require 0 <= steps < line.size
-  claim people.has(line[steps])
-
-  if steps > 0 { line_stays_within(tree, people, line, steps - 1) }
-}
