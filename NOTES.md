@@ -8,6 +8,9 @@
   in a DNA test. So a parent and child share one segment for each chromosome.
 - **What is "the fraction shared"?** Here it's the share of both copies, so a parent and child have
   0.5. With inbreeding it isn't twice the kinship coefficient, since a copy is only matched once.
+- **How cautious should an error be when an outcome is rare?** The spec doesn't say. Here it's
+  overstated rather than understated, by the floor below. A larger floor would miss less often, but
+  would withhold more.
 
 ## Rules that must always hold
 1. A tree that makes anyone their own ancestor is refused, and the loop that I'm shown is really in

@@ -51,20 +51,42 @@ each other and the same in both sexes, so this doesn't model X or Y.
 These are proved, for every call that returns:
 - No tree that's accepted has a loop in its links from child to parent. Reading those links from the
   file is only tested.
-- A child's copy is a whole chromosome, and has at every place what one of the parent's copies has
-  there. It changes copy at exactly the switches that were drawn. How often they fall is only tested.
+- Two people with an ancestor in common are never reported as unrelated. That all others are reported
+  so, and finding people by their names, are only tested.
+- In a trial, everyone gets one whole copy of a chromosome from each of their own parents in the tree,
+  and has at every place what one of that parent's copies has there. A copy from an unknown parent
+  has a label that no other unknown parent's has.
+- A child's copy changes between the parent's two at exactly the switches that were drawn. How often
+  they fall, and that it's as likely to start on either, are only tested.
 - For two people's copies of a chromosome, the number of segments and the lengths shared are exactly
-  those that comparing every single place would give.
-- An estimate's value is given out if, and only if, its standard error is within the limit, and
-  otherwise its cell says `withheld`. The rest of the table's layout is only tested.
-- Sampling never runs past the trial limit, and only ends before it if every error is within the limit.
+  those that comparing every single place would give. Adding up the chromosomes is only tested.
+- Each of the eight estimates has a row in the table. Its cell has the rounded value if its standard
+  error is within `--max-error`, and otherwise says `withheld`. The rounding, the labels' words, and
+  laying out and printing the table are only tested.
+- Sampling never runs past `--max-trials`. It only ends sooner after a whole batch, and with none of
+  the eight to withhold. That it ends after the first such batch is only tested.
+- Unless an input is refused, the exit code is 3 if any pair's table withholds an estimate, and
+  otherwise 0.
 
 The compiler checks that the estimates can't depend on the clock or the system's random numbers.
-That a loop which is shown is really in the tree is checked on every refusal.
+That a loop which is shown is really in the tree's links is checked on every refusal. Turning it back
+into names is only tested, on generated files.
 
 The rest is only tested:
 - The gene drop as a whole, against the textbook's values for well-known relatives, and against an
   exact model on generated trees, including inbred ones.
-- The estimates and their standard errors. Over 300 seeds, each misses the exact answer for half
-  siblings by as much as its standard error says.
-- That a seed gives the same output again, on one core or several.
+- That a seed gives the same output again, on one core or several, and that no trial is run twice.
+- That control characters in names are made harmless, in reports and in refusals.
+- The size of the floor under each estimate's standard error, which NOTES.md gives.
+- That the standard errors are honest, by comparing all eight estimates with exact answers:
+  - Over 300 seeds, each misses by as much as its error says. This covers half siblings, full
+    siblings, double first cousins and an inbred uncle, on one to three chromosomes.
+  - Where an outcome is rare, each misses by more than three errors for at most 2% of 400 seeds. This
+    covers seven cases, from half siblings to half fifth cousins, at 100 to 1,000 trials.
+
+**Where the check of the errors stops.** It has no tree of more than 13 people, no chromosome over 1.2
+morgans, no more than three chromosomes and no run of over 9,000 trials, so it doesn't cover a whole
+human genome. For a rare outcome it only looks for errors that are too small, and the floor often makes
+them too large. It also leaves out rare outcomes in runs that the error limit ends early. A bell curve
+would miss by three errors for 0.3% of seeds, but if an outcome is expected only 20 or 30 times in all
+the trials, about 1.5% do, usually by being too low. For very distant relatives, run more trials.
