@@ -101,6 +101,10 @@ fn compare(
   settings: Settings,
 ) -> Comparison uses nothing {
   claim result.is_all_shown == is_nothing_withheld()
+  claim before report.findings(_, _, shown, _) {
+    last sampler.sample returned sampled and identical(shown, sampled)
+  }
+
   claim before report.unrelated(_, _) { last Family.prospect returned :nothing_shared }
 
   family = Family.of(tree, first.number, second.number)
