@@ -203,10 +203,19 @@ const double_first_cousins = "a c e\nb d f\nc g h\nd g h\ne i j\nf i j\ng\nh\ni\
 
 // For each measure, how many standard errors it is from the exact answer with each seed.
 fn misses(tree: Str, lengths: Str, limits: Settings, seeds: Size) -> List<List<F64>> {
+  misses_from(exact_answers(tree, genome.read(lengths)), tree, lengths, limits, seeds)
+}
+
+fn misses_from(
+  answers: [F64],
+  tree: Str,
+  lengths: Str,
+  limits: Settings,
+  seeds: Size,
+) -> List<List<F64>> {
   family = relatives(tree)
   chromosomes = genome.read(lengths)
   samples = List.filled_by(seeds, seed => sample(family, chromosomes, Settings { ..limits, seed }))
-  answers = exact_answers(tree, chromosomes)
   Measure.all.map(measure => samples.map(found => {
     (value, error) = found.get(measure)
     (value - answers[Int(measure)]) / error
@@ -241,4 +250,36 @@ test "when an outcome is rare, at most 2% of seeds miss the truth by three stand
   for by_seed in misses(half_cousins(case.degree), case.lengths, settings(1e-9, case.trials), 400) {
     expect by_seed.count(miss => not miss.abs() <= 3.0) <= 8
   }
+}
+
+// Generations of brothers and sisters who descend from `father` and `mother`, youngest first. Their
+// names begin with `line`.
+fn inbred_line(line: Str, generations: Int, father: Str, mother: Str) -> Text {
+  var tree = ""
+  for n in 0..generations {
+    parents = if n + 1 < generations {
+      "{line}m{n + 1} {line}f{n + 1}"
+    } else {
+      "{father} {mother}"
+    }
+
+    tree.add("{line}m{n} {parents}\n{line}f{n} {parents}\n")
+  }
+
+  tree
+}
+
+// These trees are too large for the exact model, so a run that's 1,000 times as long stands in for
+// the truth.
+fn expect_honest_errors(tree: Str, lengths: Str, trials: TrialLimit) {
+  long_run = sample(relatives(tree), genome.read(lengths), settings(1e-9, 1000 * trials, -1))
+  answers = Measure.all.map(measure => long_run.get(measure).0)
+  for by_seed in misses_from(answers, tree, lengths, settings(1e-9, trials), 400) {
+    expect by_seed.count(miss => not miss.abs() <= 3.0) <= 8
+  }
+}
+
+test "the errors are honest for an inbred line, whose one long segment is rarely split" {
+  set_time_limit(120s)
+  expect_honest_errors(inbred_line("a", 20, "x", "y") + "x\ny", "1 0.3", 300)
 }
