@@ -148,6 +148,78 @@ test "no error is less than one more trial with the longest segment would move i
   }
 }
 
+// How many copies two people share in nearly every trial, and how many on a stretch of a rare one.
+data Change { usual: Int, rare: Int }
+
+// What's shared if the change affects the first chromosome from `start` to `end`.
+fn Change.outcome(self, chromosomes: Genome, start: Int, end: Int) -> Shared {
+  var total = Shared {}
+  for index, length in chromosomes.lengths {
+    (from, to) = if index == 0 { (start, end) } else { (0, 0) }
+    var previous = 0
+    for (size, copies) in [(from, @usual), (to - from, @rare), (length - to, @usual)] {
+      if size == 0 { continue }
+      if copies > 0 and previous == 0 { total.segments += 1 }
+      if copies > 0 { total.length += size }
+      if copies == 2 { total.double_length += size }
+      previous = copies
+    }
+  }
+
+  total
+}
+
+const means: List<Measure> = [:fraction, :segments, :total_length, :segment_length, :chance_of_any]
+
+// After 100 trials without the change, no error may be less than a trial with it would move the
+// estimate. A mean's error also has to cover three such trials, if the stretch is short.
+fn expect_errors_allow_for(
+  change: Change,
+  family: Family,
+  chromosomes: Genome,
+  start: Int,
+  end: Int,
+) {
+  var tally = Tally {}
+  for _ in 0..100 { tally.add(change.outcome(chromosomes, 0, 0), chromosomes) }
+
+  var once = copy tally, three_times = copy tally
+  once.add(change.outcome(chromosomes, start, end), chromosomes)
+  for _ in 0..3 {
+    three_times.add(change.outcome(chromosomes, start, start + 1), chromosomes)
+  }
+
+  surprise = surprise_for(family, chromosomes)
+  for measure in Measure.all {
+    estimate = tally.estimate(measure, surprise)
+    expect estimate.covers(once.estimate(measure, surprise))
+    if means.has(measure) {
+      expect estimate.covers(three_times.estimate(measure, surprise))
+    }
+  }
+}
+
+fn Estimate.covers(self, other: Estimate) -> Bool {
+  (value_of(other) - value_of(self)).abs() <= @standard_error
+}
+
+type Millimorgans = Int where 1 <= it <= 3000
+type Tenths = Int where 0 <= it < 10
+
+test "the errors allow for a rare stretch with one copy more or less, whatever is usually shared" (
+  first: Millimorgans,
+  others: List<Millimorgans>,
+  cuts: (Tenths, Tenths),
+) {
+  lengths = [first] + others
+  chromosomes = genome.read(List.filled_by(lengths.size, n => "{n} {lengths[n]}e-3").join("\n"))
+  tenth = chromosomes.lengths[0] / 10
+  (start, end) = (tenth * min(cuts.0, cuts.1), tenth * (max(cuts.0, cuts.1) + 1))
+  for (usual, rare) in [(0, 1), (1, 0), (1, 2), (2, 1)] {
+    expect_errors_allow_for(Change { usual, rare }, half_siblings(), chromosomes, start, end)
+  }
+}
+
 // The exact answers for half siblings with one chromosome of one morgan. They start out sharing
 // with a chance of 1/2, and that flips twice in a morgan.
 fn half_sibling_formula(measure: Measure) -> F64 {
