@@ -89,8 +89,11 @@ pub fn PerItem.add(edit self, amount: F64, items: F64) {
 }
 
 // The items of one trial aren't independent, so the error is that of a ratio of two means. It's
-// infinite until an item has been seen. Here the surprise is one item, and not one trial.
-pub fn PerItem.mean(self, surprise: F64) -> Estimate {
+// infinite until an item has been seen.
+//
+// Either total may be surprising: an item may be unusually large, or be split in two, which adds to
+// the items and not to the amounts. Splits are a rare count, with the same floor as any other.
+pub fn PerItem.mean(self, amount_surprise: F64, items_surprise: F64) -> Estimate {
   require @items.count >= 2.0
 
   if @items.average == 0.0 {
@@ -103,5 +106,7 @@ pub fn PerItem.mean(self, surprise: F64) -> Estimate {
   // This is a sum of squares, so only rounding can take it below 0.
   residuals = max(@amounts.squares - 2.0 * ratio * @products + ratio * ratio * @items.squares, 0.0)
   usual_error = (residuals / (n - 1.0) / n).sqrt() / @items.average
-  Estimate { value: ratio, standard_error: max(usual_error, surprise / (n * @items.average)) }
+  least_error =
+    (amount_surprise + surprises_in_mean * items_surprise * ratio) / (n * @items.average)
+  Estimate { value: ratio, standard_error: max(usual_error, least_error) }
 }

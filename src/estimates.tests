@@ -37,7 +37,7 @@ test "the mean per item agrees with the textbook's ratio estimator" (rest: List<
   all_items = trials.sum(trial => trial.1)
   ratio = trials.sum(trial => trial.0) / all_items
   residuals = trials.sum(((amount, items)) => (amount - ratio * items).powi(2))
-  estimate = per_item.mean(0.0)
+  estimate = per_item.mean(0.0, 0.0)
   expect estimate.value.is_near(ratio, 1e-9)
   expect estimate.standard_error.powi(2)
     .is_near(residuals * n / (n - 1.0) / all_items.powi(2), 1e-6)
@@ -65,7 +65,8 @@ test "with no surprise possible, a constant has no error at all" {
 test "one item, or none, says little about the mean per item" {
   var per_item = PerItem.new()
   for _ in 0..99 { per_item.add(0.0, 0.0) }
-  expect per_item.mean(2.0).value_within(F64.max_value()) is none
+  expect per_item.mean(2.0, 1.0).value_within(F64.max_value()) is none
   per_item.add(0.1, 1.0)
-  expect per_item.mean(2.0).is_near(0.1, 2.0)
+  expect per_item.mean(2.0, 0.0).is_near(0.1, 2.0)
+  expect per_item.mean(2.0, 1.0).is_near(0.1, 2.3)
 }

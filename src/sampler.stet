@@ -137,7 +137,7 @@ fn Tally.estimate(self, measure: Measure, surprise: Surprise) -> Estimate {
     :segments_spread => @segments.standard_deviation(segments_in_cluster * surprise.count)
     :total_length => @total_length.mean(surprise.morgans)
     :total_length_spread => @total_length.standard_deviation(surprise.morgans)
-    :segment_length => @segment_length.mean(surprise.morgans)
+    :segment_length => @segment_length.mean(surprise.morgans, surprise.count)
     :chance_of_any => @has_any.mean(surprise.count)
   }
 }

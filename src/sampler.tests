@@ -124,7 +124,8 @@ test "if a few segments were shared, their mean length's error is the floor" {
   found = sample(relatives(half_cousins(4)), genome.read(uneven_chromosomes), settings(1e-9, 400))
   segments_seen = found.get(:segments).0 * 400.0
   expect segments_seen >= 2.0
-  expect found.get(:segment_length).1.is_near(3.0 / segments_seen, 1e-12)
+  (mean_length, error) = found.get(:segment_length)
+  expect error.is_near((3.0 + 3.0 * mean_length) / segments_seen, 1e-12)
 }
 
 test "no error is less than one more trial with the longest segment would move its estimate" (
