@@ -356,3 +356,13 @@ test "the errors are honest for an inbred line, whose one long segment is rarely
   set_time_limit(120s)
   expect_honest_errors(inbred_line("a", 20, "x", "y") + "x\ny", "1 0.3", 300)
 }
+
+test "the errors are honest for two inbred lines, which rarely share, and then on both copies" {
+  set_time_limit(120s)
+  tree = "a am0 af0\nb bm0 bf0\n"
+    + inbred_line("a", 12, "a0", "x")
+    + inbred_line("b", 12, "b0", "y")
+    + "x\ny\n"
+    + half_cousins(1)
+  expect_honest_errors(tree, "1 0.01", 300)
+}
