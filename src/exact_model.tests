@@ -22,6 +22,21 @@ pub fn copies_by_picks(tree: [Parents], first: Int, second: Int) -> List<Int> {
   })
 }
 
+// The numbers of copies that the two people can share just before one switch and just after it,
+// where those differ.
+pub fn changes_at_a_switch(tree: [Parents], first: Int, second: Int) -> Set<(Int, Int)> {
+  copies = copies_by_picks(tree, first, second)
+  var changes = Set<(Int, Int)>()
+  for picks, before in copies {
+    for bit in 0..bit_count(copies.size) {
+      after = copies[picks ^ (1 << bit)]
+      if after != before { changes.add((before, after)) }
+    }
+  }
+
+  changes
+}
+
 // Follows a copy back to one that came from an unknown parent.
 fn source(givers: [Int?], picks: Int, number: Int) -> Int {
   parent = givers[number] else return number

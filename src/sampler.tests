@@ -221,6 +221,32 @@ test "the errors allow for a rare stretch with one copy more or less, whatever i
   }
 }
 
+// Person 0 has unknown parents, and the parents of each later one are picked from those before
+// them. If both picks are the same person, the mother is unknown.
+fn close_family(picks: [(u8, u8)]) -> pedigree.Pedigree {
+  var text = "0\n"
+  for index, pick in picks {
+    child = index + 1
+    (father, mother) = (Int(pick.0) % child, Int(pick.1) % child)
+    text.add(if father == mother { "{child} {father} ?\n" } else { "{child} {father} {mother}\n" })
+  }
+
+  pedigree.read(text)
+}
+
+test "the errors allow for whatever one switch can change, in any small tree" (
+  picks: [(u8, u8); 6],
+) {
+  tree = close_family(picks)
+  chromosomes = genome.read("1 1\n2 0.5")
+  for other in 0..6 {
+    family = Family.of(tree, 6, other)
+    for (usual, rare) in exact_model.changes_at_a_switch(tree.parents, 6, other) {
+      expect_errors_allow_for(Change { usual, rare }, family, chromosomes, 0, chromosomes.longest())
+    }
+  }
+}
+
 // The exact answers for half siblings with one chromosome of one morgan. They start out sharing
 // with a chance of 1/2, and that flips twice in a morgan.
 fn half_sibling_formula(measure: Measure) -> F64 {
