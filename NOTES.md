@@ -26,12 +26,12 @@
 
 ## Other rules
 - A standard error is never less than the amount by which one more surprising trial would move the
-  estimate: one that differs by a segment as long as the longest chromosome. For the fraction, the
-  number, the total length and the chance, the floor is three times that. For the number's standard
-  deviation, the trial differs by three segments. For the mean length, three more segments are split
-  in two. So trials that all come out the same don't give an error of 0. This overstates the error
-  for very distant relatives, or for a chromosome of hundreds of morgans, until enough trials have
-  run.
+  estimate: one that differs by a segment as long as the longest chromosome, and on both copies if
+  both relatives are inbred. For the fraction, the number, the total length and the chance, the floor
+  is three times that. For the number's standard deviation, the trial differs by three segments. For
+  the mean length, three more segments are split in two. So trials that all come out the same don't
+  give an error of 0. This overstates the error for very distant relatives, or for a chromosome of
+  hundreds of morgans, until enough trials have run.
 - The error is 0 only where the tree fixes the outcome: for a parent and child who aren't otherwise
   related. Unrelated people get one line that says so, and no trials.
 - The mean length is that of all the trials' segments together. Until a segment is seen, its error is

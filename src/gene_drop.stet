@@ -81,6 +81,15 @@ fn Family.is_just_parent_of(self, parent: Int, child: Int) -> Bool {
   not ancestry.are_related(@members, parent, other)
 }
 
+// Whether each of the two has parents who are related. Only then can all four of their copies have
+// one source, so that one switch starts or ends the sharing of both copies.
+pub fn Family.are_both_inbred(self) -> Bool { @is_inbred(@first) and @is_inbred(@second) }
+
+fn Family.is_inbred(self, member: Int) -> Bool {
+  Parents { father: some(father), mother: some(mother) } = @members[member] else return false
+  ancestry.are_related(@members, father, mother)
+}
+
 // Runs one trial, and returns what the two relatives share in it.
 pub fn Family.drop_genes(self, chromosomes: Genome, edit rng: Rng) -> Shared {
   var total = Shared {}, pairs = List<Pair>()

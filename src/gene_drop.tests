@@ -125,3 +125,11 @@ test "a parent who's related to the other parent may share more than one copy" {
   expect family_of(tree, "dad", "me").prospect() == :one_copy_shared
   expect family_of(tree, "dad", "mom").prospect() == :nothing_shared
 }
+
+test "two people are both inbred only if each one's parents are related" {
+  tree = "{three_generations}\nkid me cousin\nother_kid dad cousin"
+  expect family_of(tree, "kid", "other_kid").are_both_inbred()
+  outbred = each("me", "cousin", "grandpa")
+  expect not family_of(tree, "kid", outbred).are_both_inbred()
+  expect not family_of(tree, outbred, "kid").are_both_inbred()
+}

@@ -91,15 +91,16 @@ fn run_trials(
 data Surprise { count: F64, morgans: F64, fraction: F64 }
 
 // That's one segment as long as the longest chromosome, unless the tree fixes every trial's
-// outcome.
+// outcome. Two inbred people are apt to share it on both copies.
 fn surprise_for(family: Family, chromosomes: Genome) -> Surprise {
-  match family.prospect() {
-    :nothing_shared | :one_copy_shared => Surprise { count: 0.0, morgans: 0.0, fraction: 0.0 }
-    :varies => Surprise {
-      count: 1.0,
-      morgans: genome.to_morgans(chromosomes.longest()),
-      fraction: fraction_shared(Shared { segments: 1, length: chromosomes.longest() }, chromosomes),
-    }
+  if family.prospect() != :varies { return Surprise { count: 0.0, morgans: 0.0, fraction: 0.0 } }
+
+  length = chromosomes.longest()
+  double_length = if family.are_both_inbred() { length } else { 0 }
+  Surprise {
+    count: 1.0,
+    morgans: genome.to_morgans(length),
+    fraction: fraction_shared(Shared { segments: 1, length, double_length }, chromosomes),
   }
 }
 
