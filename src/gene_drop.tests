@@ -133,3 +133,16 @@ test "two people are both inbred only if each one's parents are related" {
   expect not family_of(tree, "kid", outbred).are_both_inbred()
   expect not family_of(tree, outbred, "kid").are_both_inbred()
 }
+
+// A trial takes time and memory for each piece.
+test "a copy's pieces don't keep growing in number down a long inbred line" {
+  var tree = "m0\nf0\n"
+  for n in 0..200 { tree.add("m{n + 1} m{n} f{n}\nf{n + 1} m{n} f{n}\n") }
+
+  family = family_of(tree, "m200", "f200")
+  var rng = random.new(1), pairs = List<Pair>()
+  family.drop_chromosome(1_000_000_000, edit pairs, edit rng)
+
+  // A line with nothing left to shuffle has about five pieces on a morgan.
+  expect pairs[family.first].paternal.pieces.size <= 20
+}
