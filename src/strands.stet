@@ -40,9 +40,17 @@ pub spec fn comes_from(child: Strand, parent: Pair) -> Bool {
   }
 }
 
+// Whether the source changes at every cut, so that no fewer pieces would do.
+spec fn has_fewest_pieces(pieces: [Piece]) -> Bool {
+  every i in 1..pieces.size { pieces[i - 1].source != pieces[i].source }
+}
+
 // Draws the copy that a child gets from this parent. It starts on either of the parent's copies.
 pub fn Pair.pass_on(self, edit rng: Rng) -> Strand {
   claim comes_from(result, self)
+
+  // Each piece costs time in every later generation.
+  claim has_fewest_pieces(result.pieces)
 
   // It changes copy at exactly the switches that were drawn for a chromosome of this length.
   claim any draw_switches(length, _) returned drawn {
@@ -80,7 +88,7 @@ fn draw_switches(length: Length, edit rng: Rng) -> List<Int> {
 // Copies `first` up to the first switch, `second` up to the next, and so on in turn.
 fn recombine(first: Strand, second: Strand, switches: [Int]) -> Strand {
   proved require first.length() == second.length(), are_in_order(switches, first.length())
-  claim result.length() == first.length()
+  claim result.length() == first.length() and has_fewest_pieces(result.pieces)
   claim alternates(result, first, second, switches)
 
   var pieces = List<Piece>(), start = 0
