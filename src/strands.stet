@@ -40,9 +40,11 @@ pub spec fn comes_from(child: Strand, parent: Pair) -> Bool {
   }
 }
 
-// Whether the source changes at every cut, so that no fewer pieces would do.
+// Whether no piece is empty and the source changes at every cut, so that no fewer would do.
 spec fn has_fewest_pieces(pieces: [Piece]) -> Bool {
-  every i in 1..pieces.size { pieces[i - 1].source != pieces[i].source }
+  every i in 1..pieces.size {
+    pieces[i - 1].end < pieces[i].end and pieces[i - 1].source != pieces[i].source
+  }
 }
 
 // Draws the copy that a child gets from this parent. It starts on either of the parent's copies.
@@ -132,8 +134,8 @@ spec fn source_after_switches(first: Strand, second: Strand, switches: [Int], pl
 
 // Adds what `from` has between `start` and `end` to `pieces`, which reach as far as `start`.
 fn copy_stretch(from: Strand, start: Int, end: Length, edit pieces: List<Piece>) {
-  proved require reach(pieces) == start, start < end <= from.length()
-  claim reach(pieces) == end
+  proved require reach(pieces) == start, start < end <= from.length(), has_fewest_pieces(pieces)
+  claim reach(pieces) == end and has_fewest_pieces(pieces)
   claim every place in 0..end {
     source_at(pieces, place)
       == source_at(if place < start { old pieces } else { from.pieces }, place)
@@ -149,9 +151,25 @@ fn copy_stretch(from: Strand, start: Int, end: Length, edit pieces: List<Piece>)
     }
 
     proof piece_covers(from, index)
-    pieces.push(from.pieces[index])
+    add_piece(from.pieces[index], edit pieces)
     index += 1
   }
 
-  pieces.push(Piece { end, source: from.pieces[index].source })
+  add_piece(Piece { end, source: from.pieces[index].source }, edit pieces)
+}
+
+// If the last piece has the same source, it's made longer instead.
+fn add_piece(piece: Piece, edit pieces: List<Piece>) {
+  proved require reach(pieces) < piece.end, has_fewest_pieces(pieces)
+  claim reach(pieces) == piece.end and has_fewest_pieces(pieces)
+  claim every place in 0..piece.end {
+    source_at(pieces, place)
+      == if place < reach(old pieces) { source_at(old pieces, place) } else { piece.source }
+  }
+
+  if edit pieces.last() is some(last) and last.source == piece.source {
+    last.end = piece.end
+  } else {
+    pieces.push(piece)
+  }
 }

@@ -24,10 +24,10 @@ test "a child's copy changes sides at each switch" (
   })
 }
 
-test "switches at the start, or two at one place, leave no empty piece" {
+test "switches at the start, or two at one place, leave no needless cut" {
   child = recombine(Strand.whole(8, 1), Strand.whole(8, 2), [0, 3, 5, 5])
   expect child.spelled_out() == [2, 2, 2, 1, 1, 1, 1, 1]
-  expect child.pieces.map(piece => Int(piece.end)) == [3, 5, 8]
+  expect child.pieces.map(piece => Int(piece.end)) == [3, 8]
 }
 
 test "switches are as frequent and as independent all along a long chromosome" {
