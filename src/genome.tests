@@ -22,3 +22,11 @@ test "other mistakes in the file are refused, with their line" {
   expect read("1 1000000").total == max_length
   expect read("1 1000000\n2 0.000000001") fails Problem.too_long(2)
 }
+
+test "a comment doesn't swallow the later chromosomes, if lines end with a carriage return" {
+  expect read("1 2.86 # the longest\r2 2.69\r").lengths == [2_860_000_000, 2_690_000_000]
+}
+
+test "a chromosome is still listed twice if two files with byte order marks were joined" {
+  expect read("\u{feff}1 2\r\n\u{feff}1 2\r\n") fails Problem.listed_twice(2, "1")
+}
