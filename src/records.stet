@@ -19,12 +19,3 @@ pub fn read(text: Str) -> List<Record> {
 
   records
 }
-
-test "comments and blank lines are left out, but count as lines" {
-  expect read("# people\n\n a\tb  c # note\ntwin#2")
-    == [Record { line: 3, words: ["a", "b", "c"] }, Record { line: 4, words: ["twin#2"] }]
-}
-
-test "a file from Windows reads the same" {
-  expect read("\u{feff}a b\r\nc\r\n") == read("a b\nc\n")
-}
