@@ -43,6 +43,7 @@
   first, and on the order of the chromosomes.
 - The whole tree is checked, even the parts that the chosen relatives don't descend from. If there
   are several loops, one is shown.
+- A line may end with LF, CR LF or CR, and a byte order mark at the start of any line is ignored.
 - Names are case-sensitive. A person or a chromosome that's listed twice, the same person as both
   parents, and a relative who's named twice are refused. Nobody's sex is checked.
 - Lengths are rounded to a billionth of a morgan, and can't be 0. They may add up to a million
