@@ -107,6 +107,16 @@ fn compare(
 
   claim before report.unrelated(_, _) { last Family.prospect returned :nothing_shared }
 
+  // What's judged and sampled is the family of these two people.
+  claim before Family.of(_, one, other) { one == first.number and other == second.number }
+  claim before Family.prospect(judged) {
+    last Family.of returned built and identical(judged, built)
+  }
+
+  claim before sampler.sample(sampled, _, _) {
+    last Family.of returned built and identical(sampled, built)
+  }
+
   family = Family.of(tree, first.number, second.number)
   first_name = printf.replace_control_chars(first.name)
   second_name = printf.replace_control_chars(second.name)

@@ -53,8 +53,13 @@ pub fn sample(family: Family, chromosomes: Genome, settings: Settings) -> Sample
 
   // Each batch starts where the last one ended. A trial that ran twice would understate the errors.
   claim before run_trials(_, _, seed, first, count) {
-    seed == settings.seed and first == batch_size * run_trials.calls.size and count <= batch_size
+    seed == settings.seed
+      and first == batch_size * run_trials.calls.size
+      and first + count == min(first + batch_size, settings.max_trials)
   }
+
+  // The number of trials that's reported is the number that ran.
+  claim last run_trials(_, _, _, first, count) returned _ and result.trials == first + count
 
   surprise = surprise_for(family, chromosomes)
   var tally = Tally {}, trials = 0
