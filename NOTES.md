@@ -10,7 +10,13 @@
   0.5. With inbreeding it isn't twice the kinship coefficient, since a copy is only matched once.
 - **How cautious should an error be when an outcome is rare?** The spec doesn't say. Here it's
   overstated rather than understated, by the floor below. A larger floor would miss less often, but
-  would withhold more.
+  would withhold more. As it is, up to about 2% of seeds miss by three errors, while for sixth cousins
+  on a human genome the fraction's error is 7 times too large at 1,000 trials.
+- **May a name begin with `#`?** Here that starts a comment. So a deidentified tree with the line
+  `ann #1 #2` quietly gives Ann unknown parents. Comments could instead need a space after the `#`.
+- **Should lengths that look wrong be refused?** Here centimorgans are taken as morgans, which gives
+  about 100 times too many segments, and a chromosome named X or Y is inherited like any other. The
+  program could refuse both, but a fictional genome may mean them.
 
 ## Rules that must always hold
 1. A tree that makes anyone their own ancestor is refused, and the loop that I'm shown is really in

@@ -31,7 +31,7 @@ Name more than two relatives to get a table for each pair.
   `--max-trials 5000` to the example.
 
 The exit code is 0 if every estimate is shown, 1 if an input is refused, 2 for a wrong command line
-or a file that can't be read, and 3 if an estimate is withheld.
+or a file that can't be read, 3 if an estimate is withheld, and 101 if the report can't be written.
 
 ## The files
 Both are UTF-8 text, with spaces or tabs between words. A word that begins with `#` starts a comment.
@@ -52,21 +52,22 @@ These are proved, for every call that returns:
 - No tree that's accepted has a loop in its links from child to parent. Reading those links from the
   file is only tested.
 - Two people with an ancestor in common are never reported as unrelated. That all others are reported
-  so, and finding people by their names, are only tested.
+  so, finding people by their names, and listing each of a pair's ancestors just once are only tested.
 - In a trial, everyone gets one whole copy of a chromosome from each of their own parents in the tree,
   and has at every place what one of that parent's copies has there. A copy from an unknown parent
   has a label that no other unknown parent's has.
 - A child's copy changes between the parent's two at exactly the switches that were drawn. How often
   they fall, and that it's as likely to start on either, are only tested.
 - For two people's copies of a chromosome, the number of segments and the lengths shared are exactly
-  those that comparing every single place would give. Adding up the chromosomes is only tested.
+  those that comparing every single place would give. Picking out the two relatives' copies, and
+  adding up the chromosomes, are only tested.
 - Each of the eight estimates has a row in the table. Its cell has the rounded value if its standard
   error is within `--max-error`, and otherwise says `withheld`. The rounding, the labels' words, and
   laying out and printing the table are only tested.
-- Sampling never runs past `--max-trials`. It only ends sooner after a whole batch, and with none of
-  the eight to withhold. That it ends after the first such batch is only tested.
+- Sampling never asks for more trials than `--max-trials`. It only ends sooner after a whole batch, and
+  with none of the eight to withhold. That it ends after the first such batch is only tested.
 - Unless an input is refused, the exit code is 3 if any pair's table withholds an estimate, and
-  otherwise 0.
+  otherwise 0. That every pair gets a report is only tested.
 
 The compiler checks that the estimates can't depend on the clock or the system's random numbers.
 That a loop which is shown is really in the tree's links is checked on every refusal. Turning it back
@@ -77,16 +78,18 @@ The rest is only tested:
   exact model on generated trees, including inbred ones.
 - That a seed gives the same output again, on one core or several, and that no trial is run twice.
 - That control characters in names are made harmless, in reports and in refusals.
-- The size of the floor under each estimate's standard error, which NOTES.md gives.
-- That the standard errors are honest, by comparing all eight estimates with exact answers:
+- The size of the floor under each estimate's standard error, which NOTES.md gives, and that it allows
+  for whatever one switch can change in a small generated tree.
+- That the standard errors are honest, by comparing all eight estimates with the true values:
   - Over 300 seeds, each misses by as much as its error says. This covers half siblings, full
     siblings, double first cousins and an inbred uncle, on one to three chromosomes.
   - Where an outcome is rare, each misses by more than three errors for at most 2% of 400 seeds. This
-    covers seven cases, from half siblings to half fifth cousins, at 100 to 1,000 trials.
+    covers seven cases, from half siblings to half fifth cousins, at 100 to 1,000 trials, and two with
+    long inbred lines, where a run that's 1,000 times as long stands in for the exact answer.
 
-**Where the check of the errors stops.** It has no tree of more than 13 people, no chromosome over 1.2
-morgans, no more than three chromosomes and no run of over 9,000 trials, so it doesn't cover a whole
-human genome. For a rare outcome it only looks for errors that are too small, and the floor often makes
-them too large. It also leaves out rare outcomes in runs that the error limit ends early. A bell curve
-would miss by three errors for 0.3% of seeds, but if an outcome is expected only 20 or 30 times in all
-the trials, about 1.5% do, usually by being too low. For very distant relatives, run more trials.
+**Where the check of the errors stops.** It has no chromosome over 1.2 morgans, no more than three
+chromosomes and no run of over 9,000 trials, so it doesn't cover a whole human genome. For a rare
+outcome it only looks for errors that are too small, and the floor often makes them too large. It also
+leaves out rare outcomes in runs that the error limit ends early. A bell curve would miss by three
+errors for 0.3% of seeds, but if an outcome is expected only 20 or 30 times in all the trials, about 2%
+do, usually by being too low. For very distant or very inbred relatives, run more trials.
