@@ -203,6 +203,51 @@ test "a mistake in the input is reported before anything is printed" with scenar
   })
 }
 
+test "siblings whose parents are numbered with # are refused, and not taken for strangers"
+    with scenarios {
+  with_tool(() => {
+    write_file("tree", "#1\n#2\nann #1 #2\nbob #1 #2\n")
+    write_file("lengths", "1 2\n")
+    expect run_command("tree lengths ann bob --seed 1 --max-error 0.01") == refusal(
+      1,
+      "tree: line 3: #1 is in a parent's place, but a name can't begin with #, "
+        + "and a comment there needs a space after its #",
+    )
+  })
+}
+
+test "a # that can't be a parent's name still starts a comment" with scenarios {
+  tree = """
+    #name father mother
+    dad # a founder, #1 in the study
+    mum #
+    ann dad mum #eldest
+    twin#2 dad ? #half sibling
+
+    """
+
+  stdout = """
+    dad and twin#2, from 1,000 trials
+                                  estimate  standard error
+    Fraction of DNA shared        0.5       0
+      standard deviation          0         0
+    Number of shared segments     2         0
+      standard deviation          0         0
+    Their total length (morgans)  2         0
+      standard deviation          0         0
+    Their mean length (morgans)   1         0
+    Chance of sharing any DNA     1         0
+
+    """
+
+  with_tool(() => {
+    write_file("tree", tree)
+    write_file("lengths", "1 1.5 #long\n#2 0.9\n3 0.5\n")
+    expect run_command("tree lengths dad twin#2 --seed 1 --max-error 0.01")
+      == CommandResult { stdout }
+  })
+}
+
 test "a wrong command line is refused" with scenarios {
   arguments = each(
     "ann --seed 1 --max-error 1",
