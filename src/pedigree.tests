@@ -96,6 +96,31 @@ test "a file's links are read as written, and a loop that's shown is in the file
   }
 }
 
+// What may follow a name on its line. Every name here has a line of its own in `founders`.
+const words_after_name = ["dad", "twin#2", "?", "#", "#1", "##"]
+const founders = "dad\ntwin#2\n#1\n##\n"
+
+test "a parent who's named is that person or is refused, and is never taken as unknown" {
+  words = List.filled_by(each(0..=4), _ => copy each(words_after_name))
+
+  // Only a # by itself can say that what's in a parent's place isn't a name.
+  named = words[..min(words.find("#") else words.size, 2)].filter(word => word != "?")
+  hashed = named.first_where(word => word.starts_with("#"))
+  tree = read("{founders}kid {words.join(" ")}") catch problem {
+    if hashed is some(word) {
+      expect problem.text().starts_with("line 5: {word} is in a parent's place")
+    } else {
+      expect problem is :malformed(5) | :same_parent_twice(5, _)
+    }
+
+    return
+  }
+
+  parents = tree.parents[tree.find("kid") else panic("listed")]
+  expect [parents.father, parents.mother].filter(parent => parent is not none)
+    == named.map(name => tree.find(name))
+}
+
 test "a long loop is shown whole" {
   text = List.filled_by(50, n => "p{n} ? p{(n + 1) % 50}").join("\n")
   names = List.filled_by(51, n => "p{n % 50}")
