@@ -12,8 +12,6 @@
   overstated rather than understated, by the floor below. A larger floor would miss less often, but
   would withhold more. As it is, up to about 2% of seeds miss by three errors, while for sixth cousins
   on a human genome the fraction's error is 7 times too large at 1,000 trials.
-- **May a name begin with `#`?** Here that starts a comment. So a deidentified tree with the line
-  `ann #1 #2` quietly gives Ann unknown parents. Comments could instead need a space after the `#`.
 - **Should lengths that look wrong be refused?** Here centimorgans are taken as morgans, which gives
   about 100 times too many segments, and a chromosome named X or Y is inherited like any other. The
   program could refuse both, but a fictional genome may mean them.
@@ -29,6 +27,7 @@
    changes copy as often as the chromosome's length says.
 6. Relatives are counted as sharing DNA exactly where they have it from the same source. Unknown
    parents never make two people related.
+7. A parent whom I named is never quietly taken as unknown.
 
 ## Other rules
 - A standard error is never less than the amount by which one more surprising trial would move the

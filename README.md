@@ -34,7 +34,10 @@ The exit code is 0 if every estimate is shown, 1 if an input is refused, 2 for a
 or a file that can't be read, 3 if an estimate is withheld, and 101 if the report can't be written.
 
 ## The files
-Both are UTF-8 text, with spaces or tabs between words. A word that begins with `#` starts a comment.
+Both are UTF-8 text, with spaces or tabs between words. A word that begins with `#` starts a comment,
+so a name can't begin with `#`. In the tree, a comment in the place of a father or a mother needs a
+space after its `#`: `ann # eldest` and `ann dad mum #eldest` are accepted, but `ann #1 #2` and
+`ann #eldest` are refused.
 
 **The tree** has a line `NAME FATHER MOTHER` for each person, in any order. Every named parent needs a
 line too. Write `?` for an unknown parent, or the name alone if both are unknown. Each unknown parent
@@ -77,6 +80,7 @@ The rest is only tested:
 - The gene drop as a whole, against the textbook's values for well-known relatives, and against an
   exact model on generated trees, including inbred ones.
 - That a seed gives the same output again, on one core or several, and that no trial is run twice.
+- That a parent who's named is never taken as unknown, wherever a `#` is on the line.
 - That control characters in names are made harmless, in reports and in refusals.
 - The size of the floor under each estimate's standard error, which NOTES.md gives, and that it allows
   for whatever one switch can change in a small generated tree.

@@ -13,6 +13,7 @@ pub type Pedigree { numbers: Map<Text, Int>, pub readonly parents: List<Parents>
 pub type Problem =
   | nobody
   | malformed(line: Int)
+  | name_or_comment(line: Int, word: Text)
   | listed_twice(line: Int, name: Text)
   | unlisted_parent(line: Int, name: Text)
   | same_parent_twice(line: Int, name: Text)
@@ -23,6 +24,8 @@ pub Problem is Shown {
     match self {
       :nobody => "the tree has nobody in it"
       :malformed(line) => "line {line}: expected NAME, or NAME FATHER MOTHER"
+      :name_or_comment(line, word) => "line {line}: {word} is in a parent's place, but a name "
+        + "can't begin with #, and a comment there needs a space after its #"
       :listed_twice(line, name) => "line {line}: {name} is already listed"
       :unlisted_parent(line, name) =>
         "line {line}: the parent {name} has no line of their own (for an unknown parent, write ?)"
@@ -37,6 +40,8 @@ pub Problem is Shown {
 pub fn read(text: Str) -> Pedigree {
   people = records.read(text)
   if people.is_empty() { fail Problem.nobody }
+  for person in people { refuse_unclear_comment(person) }
+
   numbers = number_people(people)
   parents = people.map(person => read_parents(person, numbers))
   ancestry.refuse_loops(parents) catch found {
@@ -53,6 +58,14 @@ pub fn read(text: Str) -> Pedigree {
 }
 
 pub fn Pedigree.find(self, name: Str) -> Int? { @numbers.get(name) }
+
+// In a parent's place, a word such as #1 may be meant as a name. To take it for a comment would
+// quietly make that parent unknown.
+fn refuse_unclear_comment(person: Record) {
+  if person.words.size < 3 and person.comment_start is some(word) and word != "#" {
+    fail Problem.name_or_comment(person.line, word)
+  }
+}
 
 fn number_people(people: [Record]) -> Map<Text, Int> {
   var numbers = Map<Text, Int>()

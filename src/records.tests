@@ -1,6 +1,8 @@
 test "comments and blank lines are left out, but count as lines" {
-  expect read("# people\n\n a\tb  c # note\ntwin#2")
-    == [Record { line: 3, words: ["a", "b", "c"] }, Record { line: 4, words: ["twin#2"] }]
+  expect read("# people\n\n a\tb  c # note\ntwin#2") == [
+    Record { line: 3, words: ["a", "b", "c"], comment_start: "#" },
+    Record { line: 4, words: ["twin#2"], comment_start: none },
+  ]
 }
 
 test "a file from Windows reads the same" {
