@@ -13,6 +13,9 @@ fn refusal(exit_code: u8, message: Str) -> CommandResult {
   CommandResult { exit_code, stderr: "kinship: {message}\n" }
 }
 
+const advice =
+  "some estimates are withheld as too uncertain. To see them, raise --max-trials or --max-error"
+
 // This also pins what seed 1 gives, so that a change can't quietly alter anyone's saved results.
 test "an estimate that's too uncertain is withheld, and the others are shown" with scenarios {
   stdout = """
@@ -29,11 +32,84 @@ test "an estimate that's too uncertain is withheld, and the others are shown" wi
 
     """
 
-  advice =
-    "some estimates are withheld as too uncertain. To see them, raise --max-trials or --max-error"
   with_tool(() => {
     expect run_command("tree lengths ann bo --seed 1 --max-error 0.01 --max-trials 2000")
       == CommandResult { ..refusal(3, advice), stdout }
+  })
+}
+
+// The parents of k are brother and sister.
+const inbred_tree = "g\nh\na g h\nb g h\nk a b\n"
+
+const human_chromosomes =
+  "1 2.86\n2 2.69\n3 2.23\n4 2.15\n5 2.04\n6 1.92\n7 1.87\n8 1.68\n9 1.66\n10 1.81\n11 1.58\n"
+    + "12 1.75\n13 1.26\n14 1.20\n15 1.42\n16 1.34\n17 1.28\n18 1.18\n19 1.08\n20 1.08\n"
+    + "21 0.63\n22 0.74\n"
+
+test "what an inbred child is certain to share with a parent is exact" with scenarios {
+  stdout = """
+    a and k, from 1,000 trials
+                                  estimate     standard error
+    Fraction of DNA shared        0.62520      0.00069
+      standard deviation          0.02195      0.00050
+    Number of shared segments     22           0
+      standard deviation          0            0
+    Their total length (morgans)  35.45        0
+      standard deviation          0            0
+    Their mean length (morgans)   1.611363636  0
+    Chance of sharing any DNA     1            0
+
+    """
+
+  with_tool(() => {
+    write_file("tree", inbred_tree)
+    write_file("lengths", human_chromosomes)
+    expect run_command("tree lengths a k --seed 1 --max-error 0.001") == CommandResult { stdout }
+  })
+}
+
+test "the fraction that an inbred child shares with a parent can still be withheld" with scenarios {
+  stdout = """
+    kid and dad, from 100 trials
+                                  estimate  standard error
+    Fraction of DNA shared        withheld  0.010
+      standard deviation          withheld  0.0061
+    Number of shared segments     2         0
+      standard deviation          0         0
+    Their total length (morgans)  1.5       0
+      standard deviation          0         0
+    Their mean length (morgans)   0.75      0
+    Chance of sharing any DNA     1         0
+
+    """
+
+  with_tool(() => {
+    write_file("tree", "dad\nmum\ngirl dad mum\nkid dad girl\n")
+    write_file("lengths", "1 1\n2 0.5\n")
+    expect run_command("tree lengths kid dad --seed 1 --max-error 0.001 --max-trials 100")
+      == CommandResult { ..refusal(3, advice), stdout }
+  })
+}
+
+test "nothing is exact for a grandparent, even through both parents" with scenarios {
+  stdout = """
+    g and k, from 1,000 trials
+                                  estimate  standard error
+    Fraction of DNA shared        0.4290    0.0051
+      standard deviation          0.1623    0.0035
+    Number of shared segments     2.256     0.024
+      standard deviation          0.773     0.021
+    Their total length (morgans)  1.108     0.011
+      standard deviation          0.3564    0.0078
+    Their mean length (morgans)   0.4913    0.0068
+    Chance of sharing any DNA     0.9970    0.0030
+
+    """
+
+  with_tool(() => {
+    write_file("tree", inbred_tree)
+    write_file("lengths", "1 1\n2 0.5\n")
+    expect run_command("tree lengths g k --seed 1 --max-error 0.05") == CommandResult { stdout }
   })
 }
 
