@@ -247,6 +247,42 @@ test "the errors allow for whatever one switch can change, in any small tree" (
   }
 }
 
+// The measure's value, if it's certain for people who share from `fewest` to `most` copies at each
+// place on two chromosomes of 1.5 morgans in all.
+fn certain_value(measure: Measure, fewest: Int, most: Int) -> F64? {
+  match measure {
+    :fraction if fewest == most => F64(most) / 2.0
+    :fraction_spread if fewest == most => 0.0
+    :segments if fewest > 0 => 2.0
+    :total_length if fewest > 0 => 1.5
+    :segments_spread | :total_length_spread if fewest > 0 => 0.0
+    :segment_length if fewest > 0 => 0.75
+    :chance_of_any if fewest > 0 => 1.0
+    else => none
+  }
+}
+
+test "an error is 0 just where the value is certain, for any relatives in a small tree" (
+  picks: [(u8, u8); 5],
+) {
+  tree = close_family(picks)
+  for other in 0..5 {
+    copies = exact_model.copies_by_picks(tree.parents, 5, other)
+    (some(fewest), some(most)) = (copies.min(), copies.max()) else panic("there's a way to pick")
+    for (first, second) in [(5, other), (other, 5)] {
+      found = sample(Family.of(tree, first, second), genome.read("1 1\n2 0.5"), settings(1.0, 100))
+      for measure in Measure.all {
+        (value, error) = found.get(measure)
+        if certain_value(measure, fewest, most) is some(certain) {
+          expect (value, error) == (certain, 0.0)
+        } else {
+          expect error > 0.0
+        }
+      }
+    }
+  }
+}
+
 // The exact answers for half siblings with one chromosome of one morgan. They start out sharing
 // with a chance of 1/2, and that flips twice in a morgan.
 fn half_sibling_formula(measure: Measure) -> F64 {
