@@ -28,6 +28,7 @@
 6. Relatives are counted as sharing DNA exactly where they have it from the same source. Unknown
    parents never make two people related.
 7. A parent whom I named is never quietly taken as unknown.
+8. A standard error of 0 is only ever shown for a value that's exactly right.
 
 ## Other rules
 - A standard error is never less than the amount by which one more surprising trial would move the
@@ -37,8 +38,11 @@
   the mean length, three more segments are split in two. So trials that all come out the same don't
   give an error of 0. This overstates the error for very distant relatives, or for a chromosome of
   hundreds of morgans, until enough trials have run.
-- The error is 0 only where the tree fixes the outcome: for a parent and child who aren't otherwise
-  related. Unrelated people get one line that says so, and no trials.
+- The error is 0 only where the tree fixes the outcome. For any parent and child, that's the number of
+  segments, their total length, the standard deviations of those two, the mean length and the chance.
+  It's the fraction and its standard deviation too, unless the child's parents are related. Such a
+  value is written to nine decimal places at most, without trailing zeros.
+- Unrelated people get one line that says so, and no trials.
 - The mean length is that of all the trials' segments together. Until a segment is seen, its error is
   "unknown" and it's withheld.
 - A withheld estimate still shows its error. Errors are rounded to two digits or to a whole number,

@@ -24,7 +24,10 @@ Name more than two relatives to get a table for each pair.
 - A **standard deviation** says how much the line above it varies from one real pair of such
   relatives to another. A **standard error** is the uncertainty from running only so many trials.
 - A **segment** is an unbroken stretch of a chromosome on which the two have DNA from the same source.
-  The **fraction** counts both copies of each chromosome, so a parent and child share 0.5.
+  The **fraction** counts both copies of each chromosome, so a parent and child share 0.5, or more if
+  the child's parents are related.
+- A standard error of 0 means that the value is exact. A parent and child share every chromosome
+  throughout, so only their fraction and its standard deviation can be uncertain.
 - `--max-error` is in each estimate's own unit. Trials run in batches of 1,000, until every standard
   error is within that limit or `--max-trials` have run (1,000,000 by default, and at least 100). An
   estimate whose error is still above the limit is shown as `withheld`. To see that, add
@@ -84,6 +87,8 @@ The rest is only tested:
 - That control characters in names are made harmless, in reports and in refusals.
 - The size of the floor under each estimate's standard error, which NOTES.md gives, and that it allows
   for whatever one switch can change in a small generated tree.
+- That a standard error is 0 just where the value is certain, and that the value is then right, on
+  small generated trees.
 - That the standard errors are honest, by comparing all eight estimates with the true values:
   - Over 300 seeds, each misses by as much as its error says. This covers half siblings, full
     siblings, double first cousins and an inbred uncle, on one to three chromosomes.

@@ -58,27 +58,22 @@ fn renumbered(numbers: Map<Int, Int>, person: Int) -> Int {
 
 // What the tree alone says about the trials, before any are run.
 pub type Prospect =
-  | nothing_shared   // The two are unrelated.
-  | one_copy_shared  // They're parent and child, and aren't related in any other way.
+  | nothing_shared      // The two are unrelated.
+  | one_copy_shared     // They're parent and child, and aren't related in any other way.
+  | one_or_both_shared  // They're parent and child, and the child's parents are related.
   | varies
 
 pub fn Family.prospect(self) -> Prospect {
   claim (result == :nothing_shared) == not ancestry.are_related(@members, @first, @second)
 
   if not ancestry.are_related(@members, @first, @second) { return :nothing_shared }
-  if @is_just_parent_of(@first, @second) or @is_just_parent_of(@second, @first) {
-    return :one_copy_shared
+  for (parent, child) in [(@first, @second), (@second, @first)] {
+    if @members[child].has(parent) {
+      return if @is_inbred(child) { :one_or_both_shared } else { :one_copy_shared }
+    }
   }
 
   :varies
-}
-
-// Whether `parent` is a parent of `child`, and is unrelated to the other parent.
-fn Family.is_just_parent_of(self, parent: Int, child: Int) -> Bool {
-  parents = @members[child]
-  if not parents.has(parent) { return false }
-  other = (if parents.father == parent { parents.mother } else { parents.father }) else return true
-  not ancestry.are_related(@members, parent, other)
 }
 
 // Whether each of the two has parents who are related. Only then can all four of their copies have

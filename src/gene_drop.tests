@@ -115,13 +115,14 @@ test "the tree fixes the outcome just when the exact model does" (
   expect Family.of(tree, first, second).prospect() == match (copies.min(), copies.max()) {
     (some(0), some(0)) => Prospect.nothing_shared
     (some(1), some(1)) => Prospect.one_copy_shared
+    (some(1), some(2)) => Prospect.one_or_both_shared
     else => Prospect.varies
   }
 }
 
 test "a parent who's related to the other parent may share more than one copy" {
   tree = "{three_generations}\nkid me cousin"
-  expect family_of(tree, "kid", "me").prospect() == :varies
+  expect family_of(tree, "kid", "me").prospect() == :one_or_both_shared
   expect family_of(tree, "dad", "me").prospect() == :one_copy_shared
   expect family_of(tree, "dad", "mom").prospect() == :nothing_shared
 }

@@ -95,17 +95,16 @@ fn run_trials(
 // How far one more trial could plausibly be from those so far, in each unit. See estimates.stet.
 data Surprise { count: F64, morgans: F64, fraction: F64 }
 
-// That's one segment as long as the longest chromosome, unless the tree fixes every trial's
-// outcome. Two inbred people are apt to share it on both copies.
+// That's one segment as long as the longest chromosome, except in a unit where the tree fixes every
+// trial's outcome. Two inbred people are apt to share it on both copies.
 fn surprise_for(family: Family, chromosomes: Genome) -> Surprise {
-  if family.prospect() != :varies { return Surprise { count: 0.0, morgans: 0.0, fraction: 0.0 } }
-
   length = chromosomes.longest()
   double_length = if family.are_both_inbred() { length } else { 0 }
-  Surprise {
-    count: 1.0,
-    morgans: genome.to_morgans(length),
-    fraction: fraction_shared(Shared { segments: 1, length, double_length }, chromosomes),
+  fraction = fraction_shared(Shared { segments: 1, length, double_length }, chromosomes)
+  match family.prospect() {
+    :nothing_shared | :one_copy_shared => Surprise { count: 0.0, morgans: 0.0, fraction: 0.0 }
+    :one_or_both_shared => Surprise { count: 0.0, morgans: 0.0, fraction }
+    :varies => Surprise { count: 1.0, morgans: genome.to_morgans(length), fraction }
   }
 }
 
