@@ -1,20 +1,7 @@
 # Notes
 
 ## Open questions about the spec
-- **Is the error limit absolute or relative?** The spec compares the standard error itself with one
-  limit, so it's absolute, in each estimate's own unit. The count of segments is then usually the
-  last to settle, and the fraction shared the first.
-- **Does a segment end where its source changes, though the sharing goes on?** Here it doesn't, as
-  in a DNA test. So a parent and child share one segment for each chromosome.
-- **What is "the fraction shared"?** Here it's the share of both copies, so a parent and child have
-  0.5. With inbreeding it isn't twice the kinship coefficient, since a copy is only matched once.
-- **How cautious should an error be when an outcome is rare?** The spec doesn't say. Here it's
-  overstated rather than understated, by the floor below. A larger floor would miss less often, but
-  would withhold more. As it is, up to about 2% of seeds miss by three errors, while for sixth cousins
-  on a human genome the fraction's error is 7 times too large at 1,000 trials.
-- **Should lengths that look wrong be refused?** Here centimorgans are taken as morgans, which gives
-  about 100 times too many segments, and a chromosome named X or Y is inherited like any other. The
-  program could refuse both, but a fictional genome may mean them.
+None.
 
 ## Rules that must always hold
 1. A tree that makes anyone their own ancestor is refused, and the loop that I'm shown is really in
@@ -31,6 +18,15 @@
 8. A standard error of 0 is only ever shown for a value that's exactly right.
 
 ## Other rules
+- The error limit is absolute, in each estimate's own unit. The count of segments is then usually the
+  last to settle, and the fraction shared the first.
+- A segment doesn't end where its source changes, if the sharing goes on, as in a DNA test. So a
+  parent and child share one segment for each chromosome.
+- The fraction shared is the share of both copies, so a parent and child who aren't otherwise related
+  have 0.5. With inbreeding it isn't twice the kinship coefficient, since a copy is only matched once.
+- When an outcome is rare, an error is overstated rather than understated, by the floor below. Up to
+  about 2% of seeds still miss by three errors, while for sixth cousins on a human genome the
+  fraction's error is 7 times too large at 1,000 trials.
 - A standard error is never less than the amount by which one more surprising trial would move the
   estimate: one that differs by a segment as long as the longest chromosome, and on both copies if
   both relatives are inbred. For the fraction, the number, the total length and the chance, the floor
@@ -57,3 +53,8 @@
   parents, and a relative who's named twice are refused. Nobody's sex is checked.
 - Lengths are rounded to a billionth of a morgan, and can't be 0. They may add up to a million
   morgans, which keeps every place exact, and refuses lengths that were given in base pairs.
+- A chromosome file that's probably a mistake is used, with a warning on standard error: first for a
+  length, as rounded, of more than 20 morgans, and then for the name X, Y, chrX or chrY in any case.
+  Each warning is one line, gives the file and the first line that calls for it, and comes once at
+  most. They come after all the inputs are accepted and before any trial, even if no trial is needed,
+  and change neither the report nor the exit code.
