@@ -52,6 +52,9 @@ A tree that makes anyone their own ancestor is refused, with the loop:
 **The chromosomes** have a line `NAME LENGTH` each. The length is in morgans: the average number of
 switches between the pair in a generation. Divide centimorgans by 100. Switches are independent of
 each other and the same in both sexes, so this doesn't model X or Y.
+A chromosome that's longer than 20 morgans, or is named X, Y, chrX or chrY in any mix of capitals and
+small letters, gets a warning on standard error before the trials start. It's still used as written,
+since a fictional genome may mean it.
 
 ## What's proved, and what's tested
 These are proved, for every call that returns:
@@ -74,6 +77,8 @@ These are proved, for every call that returns:
   with none of the eight to withhold. That it ends after the first such batch is only tested.
 - Unless an input is refused, the exit code is 3 if any pair's table withholds an estimate, and
   otherwise 0. That every pair gets a report is only tested.
+- No warning comes with a refusal, or after a pair has been compared. Which warnings a file gets, and
+  that they're printed, are only tested.
 
 The compiler checks that the estimates can't depend on the clock or the system's random numbers.
 That a loop which is shown is really in the tree's links is checked on every refusal. Turning it back
@@ -84,7 +89,7 @@ The rest is only tested:
   exact model on generated trees, including inbred ones.
 - That a seed gives the same output again, on one core or several, and that no trial is run twice.
 - That a parent who's named is never taken as unknown, wherever a `#` is on the line.
-- That control characters in names are made harmless, in reports and in refusals.
+- That control characters in names are made harmless, in reports, refusals and warnings.
 - The size of the floor under each estimate's standard error, which NOTES.md gives, and that it allows
   for whatever one switch can change in a small generated tree.
 - That a standard error is 0 just where the value is certain, and that the value is then right, on

@@ -30,3 +30,40 @@ test "a comment doesn't swallow the later chromosomes, if lines end with a carri
 test "a chromosome is still listed twice if two files with byte order marks were joined" {
   expect read("\u{feff}1 2\r\n\u{feff}1 2\r\n") fails Problem.listed_twice(2, "1")
 }
+
+test "only a chromosome of more than 20 morgans gets a warning, however much they add up to" {
+  expect read("1 20\n2 20.0\n3 2e1\n4 20.0000000004").warnings == []
+  expect read("1 20\n2 20.000000001").warnings == [:very_long(2)]
+}
+
+test "the name of a sex chromosome gets a warning, in any case" {
+  name = each("X", "x", "Y", "y", "chrX", "chrY", "CHRX", "chry", "cHrx")
+  expect read("1 1\n{name} 1").warnings == [:sex_chromosome(2, name)]
+}
+
+test "a name that's only like a sex chromosome's gets none" {
+  name = each("XY", "X1", "chr", "chrXY", "chrchrX", "chX", "2X", "Z", "23", "#X", "1 1 # X")
+  expect read("0 1\n{name} 1").warnings == []
+}
+
+type Line = plain | very_long | comment
+
+test "each warning comes once, in order, with the first line that calls for it" {
+  lines = List.filled_by(4, _ => each(Line.all))
+  names = each(["a", "b", "c", "d"], ["X", "b", "Y", "d"], ["a", "b", "Y", "X"])
+  var text = "first 1\n", long = List<Warning>(), sex = List<Warning>()
+  for index, line in lines {
+    text.add(match line {
+      :plain => "{names[index]} 1\n"
+      :very_long => "{names[index]} 63\n"
+      :comment => "# {names[index]} 63\n"
+    })
+
+    if line == :very_long { long.push(:very_long(index + 2)) }
+    if line != :comment and names[index] is "X" | "Y" {
+      sex.push(:sex_chromosome(index + 2, names[index]))
+    }
+  }
+
+  expect read(text).warnings == long.first_items(1) + sex.first_items(1)
+}

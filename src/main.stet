@@ -56,6 +56,10 @@ fn compare_all(options: Options) -> Bool {
       and used.seed == options.seed
   }
 
+  // No warning comes with a refusal, or after a pair has been compared.
+  claim if fails { warn never called }
+  claim before warn(_) { compare never called }
+
   tree_text = io.read_text(options.tree.path())
   tree = pedigree.read(tree_text) catch problem {
     fail Refusal { file: options.tree.text(), reason: problem.text() }
@@ -71,6 +75,8 @@ fn compare_all(options: Options) -> Bool {
       else fail Refusal { file: options.tree.text(), reason: "nobody is named {name}" }
     Relative { name, number }
   })
+
+  for warning in chromosomes.warnings { warn("{options.chromosomes.text()}: {warning.text()}") }
 
   settings = Settings {
     seed: options.seed,
@@ -155,4 +161,9 @@ fn main() -> u8 {
 // Prints the message on standard error, with any control characters escaped, and returns the code.
 fn report_error(exit_code: u8, message: Str) -> u8 {
   io.report(exit_code, "kinship: {system.unquoted_line(message)}")
+}
+
+// Prints the message on standard error, with any control characters escaped.
+fn warn(message: Str) {
+  Log.line("kinship: warning: {system.unquoted_line(message)}")
 }

@@ -324,6 +324,99 @@ test "a # that can't be a parent's name still starts a comment" with scenarios {
   })
 }
 
+fn length_warning(line: Int) -> Text {
+  "kinship: warning: lengths: line {line}: this chromosome is longer than 20 morgans. "
+    + "Lengths are in morgans, so centimorgans must be divided by 100\n"
+}
+
+fn name_warning(line: Int, name: Str) -> Text {
+  "kinship: warning: lengths: line {line}: chromosome {name} is treated as an autosome, "
+    + "which is wrong for a real sex chromosome\n"
+}
+
+test "lengths that look like centimorgans are used, with a warning" with scenarios {
+  stdout = """
+    dad and son, from 1,000 trials
+                                  estimate  standard error
+    Fraction of DNA shared        0.5       0
+      standard deviation          0         0
+    Number of shared segments     2         0
+      standard deviation          0         0
+    Their total length (morgans)  137       0
+      standard deviation          0         0
+    Their mean length (morgans)   68.5      0
+    Chance of sharing any DNA     1         0
+
+    """
+
+  with_tool(() => {
+    write_file("tree", "dad\nson dad ?\n")
+    write_file("lengths", "21 63\n22 74\n")
+    expect run_command("tree lengths dad son --seed 1 --max-error 0.01")
+      == CommandResult { stdout, stderr: length_warning(1) }
+  })
+}
+
+test "a sex chromosome is used like any other, with a warning" with scenarios {
+  stdout = """
+    son and dad, from 1,000 trials
+                                  estimate  standard error
+    Fraction of DNA shared        0.5       0
+      standard deviation          0         0
+    Number of shared segments     2         0
+      standard deviation          0         0
+    Their total length (morgans)  4.66      0
+      standard deviation          0         0
+    Their mean length (morgans)   2.33      0
+    Chance of sharing any DNA     1         0
+
+    """
+
+  with_tool(() => {
+    write_file("tree", "dad\nson dad ?\n")
+    write_file("lengths", "chr1 2.86\nchrX 1.8\n")
+    expect run_command("tree lengths son dad --seed 1 --max-error 0.01")
+      == CommandResult { stdout, stderr: name_warning(2, "chrX") }
+  })
+}
+
+const suspect_chromosomes = "# a map\nY 1\nX 21\n1 22\n"
+
+test "each warning comes once, however many pairs there are and however they end" with scenarios {
+  (arguments, exit_code, last_line) = each(
+    ("ann bo dad --max-error 100", u8(0), ""),
+    ("dad mom --max-error 100", u8(0), ""),
+    ("ann bo dad --max-error 1e-9", u8(3), "kinship: {advice}\n"),
+  )
+
+  with_tool(() => {
+    write_file("lengths", suspect_chromosomes)
+    run = run_command("tree lengths {arguments} --seed 1 --max-trials 100")
+    expect run.exit_code == exit_code
+    expect run.stderr == length_warning(3) + name_warning(2, "Y") + last_line
+  })
+}
+
+test "there's no warning if any input is refused" with scenarios {
+  with_tool(() => {
+    options = "--seed 1 --max-error 1"
+    write_file("lengths", suspect_chromosomes)
+    expect run_command("tree lengths ann bo cy {options}") == refusal(1, "tree: nobody is named cy")
+    write_file("lengths", "{suspect_chromosomes}2\n")
+    expect run_command("tree lengths ann bo {options}")
+      == refusal(1, "lengths: line 5: expected NAME LENGTH")
+  })
+}
+
+test "a control character in the file's name is escaped in a warning" with scenarios {
+  file = "x{each(controls)}"
+  with_tool(() => {
+    write_file("./{file}", "X 1")
+    run = run_command("tree {file} dad mom --seed 1 --max-error 1")
+    expect run.exit_code == 0 and run.stderr.contains("x\\") and not run.stderr.contains(file)
+  })
+}
+
 test "a wrong command line is refused" with scenarios {
   arguments = each(
     "ann --seed 1 --max-error 1",
