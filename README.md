@@ -70,6 +70,8 @@ These are proved, for every call that returns:
 - For two people's copies of a chromosome, the number of segments and the lengths shared are exactly
   those that comparing every single place would give. Picking out the two relatives' copies, and
   adding up the chromosomes, are only tested.
+- In every trial, a parent and child share one segment for each chromosome, and the genome's whole
+  length, however else they're related. That their six rows then have an error of 0 is only tested.
 - Each of the eight estimates has a row in the table. Its cell has the rounded value if its standard
   error is within `--max-error`, and otherwise says `withheld`. The rounding, the labels' words, and
   laying out and printing the table are only tested.

@@ -65,6 +65,8 @@ pub type Prospect =
 
 pub fn Family.prospect(self) -> Prospect {
   claim (result == :nothing_shared) == not ancestry.are_related(@members, @first, @second)
+  claim if result is :one_copy_shared | :one_or_both_shared { @is_parent_and_child() }
+  claim if result == :varies { not @is_parent_and_child() }
 
   if not ancestry.are_related(@members, @first, @second) { return :nothing_shared }
   for (parent, child) in [(@first, @second), (@second, @first)] {
@@ -74,6 +76,11 @@ pub fn Family.prospect(self) -> Prospect {
   }
 
   :varies
+}
+
+spec fn Family.is_parent_and_child(self) -> Bool {
+  @members.get(@first) is some(parents) and parents.has(@second)
+    or @members.get(@second) is some(others) and others.has(@first)
 }
 
 // Whether each of the two has parents who are related. Only then can all four of their copies have
@@ -87,8 +94,17 @@ fn Family.is_inbred(self, member: Int) -> Bool {
 
 // Runs one trial, and returns what the two relatives share in it.
 pub fn Family.drop_genes(self, chromosomes: Genome, edit rng: Rng) -> Shared {
+  // A parent and child share every chromosome throughout, however else they're related.
+  claim if @is_parent_and_child() {
+    result.segments == chromosomes.lengths.size and result.length == chromosomes.total
+  }
+
   var total = Shared {}, pairs = List<Pair>()
-  for length in chromosomes.lengths {
+  for index, length in chromosomes.lengths {
+    invariant if @is_parent_and_child() {
+      total.segments == index and total.length == chromosomes.lengths[..index].sum()
+    }
+
     @drop_chromosome(length, edit pairs, edit rng)
     total.add(sharing.compare(pairs[@first], pairs[@second]))
   }

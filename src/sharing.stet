@@ -36,6 +36,10 @@ spec fn starts_segment(a: Pair, b: Pair, place: Int) -> Bool {
   copies_at(a, b, place) > 0 and (place == 0 or copies_at(a, b, place - 1) == 0)
 }
 
+spec fn has_copy_from(child: Pair, parent: Pair) -> Bool {
+  strands.comes_from(child.paternal, parent) or strands.comes_from(child.maternal, parent)
+}
+
 // Compares two people's copies of one chromosome.
 pub fn compare(a: Pair, b: Pair) -> Shared {
   require a.paternal.length() == b.paternal.length()
@@ -45,6 +49,11 @@ pub fn compare(a: Pair, b: Pair) -> Shared {
   // Nobody shares more DNA than they have, or has a segment with no length.
   claim 0 <= result.double_length <= result.length <= a.paternal.length()
   claim result.segments <= result.length and (result.segments == 0) == (result.length == 0)
+
+  // If one has a copy from the other, the whole chromosome is one segment.
+  claim if has_copy_from(a, b) or has_copy_from(b, a) {
+    result.segments == 1 and result.length == a.paternal.length()
+  }
 
   var found = Shared {}, start = 0, is_in_segment = false
 
@@ -56,6 +65,10 @@ pub fn compare(a: Pair, b: Pair) -> Shared {
     invariant 0 <= found.double_length <= found.length <= start <= a.paternal.length()
     invariant 0 <= found.segments <= found.length and (found.segments == 0) == (found.length == 0)
     invariant if is_in_segment { found.segments > 0 }
+    invariant if has_copy_from(a, b) or has_copy_from(b, a) {
+      found.length == start and found.segments == min(start, 1) and is_in_segment == (start > 0)
+    }
+
     invariant is_in_segment == (start > 0 and copies_at(a, b, start - 1) > 0)
     invariant is_current(a.paternal, a_paternal, start), is_current(a.maternal, a_maternal, start)
     invariant is_current(b.paternal, b_paternal, start), is_current(b.maternal, b_maternal, start)
