@@ -26,8 +26,9 @@ Name more than two relatives to get a table for each pair.
 - A **segment** is an unbroken stretch of a chromosome on which the two have DNA from the same source.
   The **fraction** counts both copies of each chromosome, so a parent and child share 0.5, or more if
   the child's parents are related.
-- A standard error of 0 means that the value is exact. A parent and child share every chromosome
-  throughout, so only their fraction and its standard deviation can be uncertain.
+- A standard error of 0 means that the value is exact, and is written to nine decimal places at most.
+  A parent and child share every chromosome throughout, so only their fraction and its standard
+  deviation can be uncertain.
 - `--max-error` is in each estimate's own unit. Trials run in batches of 1,000, until every standard
   error is within that limit or `--max-trials` have run (1,000,000 by default, and at least 100). An
   estimate whose error is still above the limit is shown as `withheld`. To see that, add
