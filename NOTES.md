@@ -12,18 +12,22 @@ None.
 4. The same inputs and seed always give me the same results.
 5. At every place on a chromosome, a child has what one of the parent's two copies has there, and it
    changes copy as often as the chromosome's length says.
-6. Relatives are counted as sharing DNA exactly where they have it from the same source. Unknown
-   parents never make two people related.
+6. Relatives are counted as sharing DNA exactly where they have it from the same source, in a segment
+   that counts. Unknown parents never make two people related.
 7. A parent whom I named is never quietly taken as unknown.
 8. A standard error of 0 is only ever shown for a value that's exactly right.
+9. A segment counts whole or not at all, and counts exactly when it's at least as long as I asked.
+10. Every trial falls in exactly one band.
+11. Without `--min-segment`, `--percentiles` and `--bands`, every report is as it was before them.
 
 ## Other rules
 - The error limit is absolute, in each estimate's own unit. The count of segments is then usually the
   last to settle, and the fraction shared the first.
 - A segment doesn't end where its source changes, if the sharing goes on, as in a DNA test. So a
-  parent and child share one segment for each chromosome.
+  parent and child share one segment for each chromosome that's at least as long as `--min-segment`.
 - The fraction shared is the share of both copies, so a parent and child who aren't otherwise related
-  have 0.5. With inbreeding it isn't twice the kinship coefficient, since a copy is only matched once.
+  have 0.5, if every chromosome counts. With inbreeding it isn't twice the kinship coefficient, since
+  a copy is only matched once.
 - When an outcome is rare, an error is overstated rather than understated, by the floor below. Up to
   about 2% of seeds still miss by three errors, while for sixth cousins on a human genome the
   fraction's error is 7 times too large at 1,000 trials.
@@ -34,10 +38,23 @@ None.
   the mean length, three more segments are split in two. So trials that all come out the same don't
   give an error of 0. This overstates the error for very distant relatives, or for a chromosome of
   hundreds of morgans, until enough trials have run.
+- A band's error is worked out as for the chance of sharing any DNA, floor included, even if no total
+  could fall in that band.
+- A percentile's error comes from the totals that are ranked near it. With n trials, and p as a share
+  of 1, let T(r) be the r-th smallest total. The estimate is T(k), where k = ceil(np). The number of
+  trials below the true percentile varies by s = sqrt(np(1 - p)). For each z of 1, 2, 3 and 4, let
+  d = ceil(zs) + 1. The error is the largest of (T(k + d) - T(k)) / z and (T(k) - T(k - d)) / z, and is
+  never less than the total length's floor, which is 3 times the longest chromosome, divided by n.
+  - T(r) is 0 below rank 1, and the whole genome's length above rank n. So the error is much overstated
+    until about 20 trials lie beyond the percentile, which takes about 20,000 trials for 99.9.
+  - If a percentile is at the edge of a gap in the totals, such as from 0 to the least segment, its
+    error is at least a quarter of the gap until the trials show which side it's on. They may never.
 - The error is 0 only where the tree fixes the outcome. For any parent and child, that's the number of
-  segments, their total length, the standard deviations of those two, the mean length and the chance.
-  It's the fraction and its standard deviation too, unless the child's parents are related. Such a
-  value is written to nine decimal places at most, without trailing zeros.
+  segments, their total length, the standard deviations of those two, the mean length, the chance, the
+  percentiles and the bands. It's the fraction and its standard deviation too, unless the child's
+  parents are related. Such a value is written to nine decimal places at most, without trailing zeros,
+  and so is a number in a label or in the table's first line.
+- The options never change what's inherited in a seed's trials, though they can change how many run.
 - Unrelated people get one line that says so, and no trials.
 - The mean length is that of all the trials' segments together. Until a segment is seen, its error is
   "unknown" and it's withheld.
@@ -51,8 +68,11 @@ None.
 - A line may end with LF, CR LF or CR, and a byte order mark at the start of any line is ignored.
 - Names are case-sensitive. A person or a chromosome that's listed twice, the same person as both
   parents, and a relative who's named twice are refused. Nobody's sex is checked.
-- Lengths are rounded to a billionth of a morgan, and can't be 0. They may add up to a million
-  morgans, which keeps every place exact, and refuses lengths that were given in base pairs.
+- Lengths are rounded to a billionth of a morgan, and only the least segment can then be 0. A negative
+  one is refused however small it is. The chromosomes may add up to a million morgans, which keeps
+  every place exact, and refuses lengths that were given in base pairs.
+- A least segment or a cut that's too long for the genome gets exit code 1, however large it is. That's
+  checked after the files and the names, and the least segment is checked first.
 - A chromosome file that's probably a mistake is used, with a warning on standard error: first for a
   length, as rounded, of more than 20 morgans, and then for the name X, Y, chrX or chrY in any case.
   Each warning is one line, gives the file and the first line that calls for it, and comes once at
