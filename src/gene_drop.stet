@@ -92,24 +92,28 @@ fn Family.is_inbred(self, member: Int) -> Bool {
   ancestry.are_related(@members, father, mother)
 }
 
-// Runs one trial, and returns what the two relatives share in it.
-pub fn Family.drop_genes(self, chromosomes: Genome, edit rng: Rng) -> Shared {
+// Runs one trial, and returns what the two relatives share in segments of at least `min_segment`.
+pub fn Family.drop_genes(self, chromosomes: Genome, min_segment: Int, edit rng: Rng) -> Shared {
   // A parent and child share every chromosome throughout, however else they're related.
-  claim if @is_parent_and_child() {
-    result.segments == chromosomes.lengths.size and result.length == chromosomes.total
-  }
+  claim if @is_parent_and_child() { is_each_whole(result, chromosomes.lengths, min_segment) }
 
   var total = Shared {}, pairs = List<Pair>()
   for index, length in chromosomes.lengths {
     invariant if @is_parent_and_child() {
-      total.segments == index and total.length == chromosomes.lengths[..index].sum()
+      is_each_whole(total, chromosomes.lengths[..index], min_segment)
     }
 
     @drop_chromosome(length, edit pairs, edit rng)
-    total.add(sharing.compare(pairs[@first], pairs[@second]))
+    total.add(sharing.compare(pairs[@first], pairs[@second], min_segment))
   }
 
   total
+}
+
+// Whether the segments are just the whole chromosomes that are long enough to count.
+spec fn is_each_whole(shared: Shared, lengths: [Length], min_segment: Int) -> Bool {
+  shared.segments == lengths.count(length => length >= min_segment)
+    and shared.length == lengths.sum(length => if length >= min_segment { Int(length) } else { 0 })
 }
 
 // Replaces `pairs` with each member's copies of one chromosome.

@@ -19,7 +19,7 @@ fn family_of(text: Str, first: Str, second: Str) -> Family {
 
 fn trials(family: Family, chromosomes: Genome, count: Size) -> List<Shared> {
   var rng = random.new(7)
-  List.filled_by(count, _ => family.drop_genes(chromosomes, edit rng))
+  List.filled_by(count, _ => family.drop_genes(chromosomes, 0, edit rng))
 }
 
 // Whether the mean of these values is within five standard errors of `expected`.
@@ -35,6 +35,21 @@ test "a child always shares one whole copy with a parent" {
   for shared in trials(family_of(three_generations, "me", each("dad", "mom")), chromosomes, 200) {
     expect shared == Shared { segments: 2, length: 2_500_000_000 }
   }
+}
+
+test "the least segment changes nothing that's drawn, and only takes short segments away" (
+  seed: Int,
+  millimorgans: u8,
+) {
+  family = family_of(three_generations, "dad", "aunt")
+  chromosomes = genome.read("1 0.01\n2 2\n3 0.1")
+  min_segment = (Int(millimorgans) + 1) * 1_000_000
+  var rng = random.new(seed), other_rng = random.new(seed)
+  all = family.drop_genes(chromosomes, 0, edit rng)
+  long = family.drop_genes(chromosomes, min_segment, edit other_rng)
+  expect rng.float() == other_rng.float()
+  expect long.length >= long.segments * min_segment
+  expect 0 <= all.length - long.length <= (all.segments - long.segments) * (min_segment - 1)
 }
 
 test "unknown parents don't make people related" {

@@ -94,7 +94,10 @@ pub fn Genome.longest(self) -> Length { @lengths.max() else panic("a genome has 
 
 pub fn to_morgans(length: Int) -> F64 { F64(length) / F64(units_per_morgan) }
 
+// Rounds to the nearest billionth. Returns none if that's far too long for any genome.
+pub fn to_units(morgans: F64) -> Int? { (morgans * F64(units_per_morgan)).round().to_int() }
+
 fn parse_length(text: Str) -> Length? {
   morgans = try text.to_float()
-  Length.of(try (morgans * F64(units_per_morgan)).round().to_int())
+  Length.of(try to_units(morgans))
 }

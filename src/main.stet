@@ -5,6 +5,7 @@ import cli
 import io
 import printf
 import system
+import ./dna_test { Morgans }
 import ./estimates { ErrorLimit }
 import ./gene_drop { Family }
 import ./genome { Genome }
@@ -27,10 +28,15 @@ data Options {
   seed: Int,  // the same inputs and seed give the same results
   max_error: ErrorLimit,  // withhold an estimate whose standard error is above this
   max_trials: TrialLimit = 1_000_000,  // the most trials to run for each pair
+  min_segment: Morgans = 0.0,  // count only segments of at least this many morgans
 }
 
 Options is cli.Cli {
-  tree as "TREE", chromosomes as "CHROMOSOMES", names as "NAME", max_error as "--max-error LIMIT"
+  tree as "TREE",
+  chromosomes as "CHROMOSOMES",
+  names as "NAME",
+  max_error as "--max-error LIMIT",
+  min_segment as "--min-segment LENGTH"
 }
 
 // A mistake in a file, or a name that isn't in it.
@@ -54,6 +60,7 @@ fn compare_all(options: Options) -> Bool {
     identical(used.max_error, options.max_error)
       and used.max_trials == options.max_trials
       and used.seed == options.seed
+      and genome.to_units(options.min_segment) == used.min_segment
   }
 
   // No warning comes with a refusal, or after a pair has been compared.
@@ -76,13 +83,11 @@ fn compare_all(options: Options) -> Bool {
     Relative { name, number }
   })
 
-  for warning in chromosomes.warnings { warn("{options.chromosomes.text()}: {warning.text()}") }
-
-  settings = Settings {
-    seed: options.seed,
-    max_error: options.max_error,
-    max_trials: options.max_trials,
+  settings = settings_for(options, chromosomes) catch problem {
+    fail Refusal { file: options.chromosomes.text(), reason: problem.text() }
   }
+
+  for warning in chromosomes.warnings { warn("{options.chromosomes.text()}: {warning.text()}") }
 
   var is_all_shown = true
   for index, first in relatives {
@@ -95,6 +100,15 @@ fn compare_all(options: Options) -> Bool {
   }
 
   is_all_shown
+}
+
+fn settings_for(options: Options, chromosomes: Genome) -> Settings {
+  Settings {
+    seed: options.seed,
+    max_error: options.max_error,
+    max_trials: options.max_trials,
+    min_segment: dna_test.min_segment_for(options.min_segment, chromosomes),
+  }
 }
 
 // This can't reach the clock or the system's random numbers, so its result depends on nothing but

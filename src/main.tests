@@ -417,6 +417,61 @@ test "a control character in the file's name is escaped in a warning" with scena
   })
 }
 
+test "a chromosome that's shorter than the least segment drops out for a parent" with scenarios {
+  stdout = """
+    ann and dad, from 1,000 trials, counting segments of at least 2 morgans
+                                  estimate  standard error
+    Fraction of DNA shared        0.4       0
+      standard deviation          0         0
+    Number of shared segments     1         0
+      standard deviation          0         0
+    Their total length (morgans)  2         0
+      standard deviation          0         0
+    Their mean length (morgans)   2         0
+    Chance of sharing any DNA     1         0
+
+    """
+
+  with_tool(() => {
+    expect run_command("tree lengths ann dad --seed 1 --max-error 0.01 --min-segment 2.0")
+      == CommandResult { stdout }
+  })
+}
+
+test "a least segment that rounds to 0 changes nothing" with scenarios {
+  length = each("0", "0.0000000004")
+  with_tool(() => {
+    command = "tree lengths ann bo dad mom --seed 1 --max-error 0.05"
+    expect run_command("{command} --min-segment {length}") == run_command(command)
+  })
+}
+
+fn too_long(mistake: Str) -> CommandResult {
+  refusal(1, "lengths: {mistake}. Lengths are in morgans, so centimorgans must be divided by 100")
+}
+
+test "a least segment that fits no chromosome is refused for anyone, with no warning"
+    with scenarios {
+  names = each("ann bo", "dad mom")
+  third = each("3", "X")
+  with_tool(() => {
+    write_file("lengths", "1 2.86\n2 2.69\n{third} 2.23\n")
+    expect run_command("tree lengths {names} --seed 1 --max-error 0.05 --min-segment 7")
+      == too_long("--min-segment is longer than every chromosome")
+  })
+}
+
+fn expect_wrong_value(option: Str, value: Str) {
+  with_tool(() => {
+    run = run_command("tree lengths ann bo --seed 1 --max-error 0.05 {option}={value}")
+    expect run.exit_code == 2 and run.stdout == "" and run.stderr.lines()[0].contains(option)
+  })
+}
+
+test "a least segment that's malformed or negative is a wrong command line" with scenarios {
+  expect_wrong_value("--min-segment", each("", "7cM", "0,07", "nan", "inf", "-1", "-1e-12"))
+}
+
 test "a wrong command line is refused" with scenarios {
   arguments = each(
     "ann --seed 1 --max-error 1",

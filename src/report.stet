@@ -1,6 +1,7 @@
 // Lays out the findings for a pair of relatives.
 import unicode
 import ./estimates { ErrorLimit, Estimate }
+import ./genome
 import ./sampler { Measure, Sample }
 
 table label(measure: Measure) -> Str {
@@ -38,9 +39,18 @@ pub fn findings(first: Str, second: Str, sample: Sample, limit: ErrorLimit) -> T
     ])
   }
 
-  "{first} and {second}, from {sample.trials.with_commas()} trials\n"
-    + unicode.format_table(rows, [])
+  "{heading(first, second, sample)}\n" + unicode.format_table(rows, [])
 }
+
+fn heading(first: Str, second: Str, sample: Sample) -> Text {
+  start = "{first} and {second}, from {sample.trials.with_commas()} trials"
+  if sample.min_segment == 0 { return start }
+  "{start}, counting segments of at least {length_text(sample.min_segment)} morgans"
+}
+
+fn length_text(length: Int) -> Text { exact_text(genome.to_morgans(length)) }
+
+fn exact_text(value: F64) -> Text { value.round_to(9).without_exponent() }
 
 fn value_text(estimate: Estimate, limit: ErrorLimit) -> Text {
   claim if not estimate.standard_error <= limit { result == "withheld" }
@@ -54,7 +64,7 @@ fn value_text(estimate: Estimate, limit: ErrorLimit) -> Text {
 
 // Rounds the value to as many places as its error has, since later digits are noise.
 fn rounded_text(value: F64, error: F64) -> Text {
-  if error == 0.0 { return value.round_to(9).without_exponent() }
+  if error == 0.0 { return exact_text(value) }
   value.to_fixed(places_for(error))
 }
 

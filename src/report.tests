@@ -58,3 +58,8 @@ test "a withheld estimate shows its error, but not its value" {
 
   expect error_text(F64.infinity(), 0.01) == "unknown"
 }
+
+test "a length is written exactly, with no exponent or trailing zeros" (length: genome.Length) {
+  digits = "{length / 1_000_000_000}.{(length % 1_000_000_000).zero_pad(9)}"
+  expect length_text(length) == digits.without_trailing_zeros()
+}

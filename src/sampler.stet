@@ -12,7 +12,12 @@ const batch_size = 1000
 pub type TrialLimit = Int
   where it >= 100, "has to be at least 100, or the trials can't measure their own error"
 
-pub data Settings { seed: Int, max_error: ErrorLimit, max_trials: TrialLimit }
+pub data Settings {
+  seed: Int,
+  max_error: ErrorLimit,
+  max_trials: TrialLimit,
+  min_segment: Int = 0,  // A shorter segment doesn't count.
+}
 
 // What's estimated. A spread is a standard deviation from one trial to the next.
 pub type Measure =
@@ -26,7 +31,7 @@ pub type Measure =
   | chance_of_any
 
 pub data Finding { measure: Measure, estimate: Estimate }
-pub data Sample { trials: Int, findings: List<Finding> }
+pub data Sample { trials: Int, findings: List<Finding>, min_segment: Int = 0 }
 
 // Whether every estimate's value is given out. Claims use this and not `is_within`, so that a slip
 // there can't change them too.
@@ -52,27 +57,28 @@ pub fn sample(family: Family, chromosomes: Genome, settings: Settings) -> Sample
     or (result.trials % batch_size == 0 and withholds_nothing(result, settings.max_error))
 
   // Each batch starts where the last one ended. A trial that ran twice would understate the errors.
-  claim before run_trials(_, _, seed, first, count) {
-    seed == settings.seed
+  claim before run_trials(_, _, used, first, count) {
+    identical(used, settings)
       and first == batch_size * run_trials.calls.size
       and first + count == min(first + batch_size, settings.max_trials)
   }
 
-  // The number of trials that's reported is the number that ran.
+  // The number of trials and the least segment that are reported are those that were used.
   claim last run_trials(_, _, _, first, count) returned _ and result.trials == first + count
+  claim result.min_segment == settings.min_segment
 
   surprise = surprise_for(family, chromosomes)
   var tally = Tally {}, trials = 0
   loop {
     count = min(batch_size, settings.max_trials - trials)
-    for shared in run_trials(family, chromosomes, settings.seed, trials, count) {
+    for shared in run_trials(family, chromosomes, settings, trials, count) {
       tally.add(shared, chromosomes)
     }
 
     trials += count
     findings =
       Measure.all.map(measure => Finding { measure, estimate: tally.estimate(measure, surprise) })
-    so_far = Sample { trials, findings }
+    so_far = Sample { trials, findings, min_segment: settings.min_segment }
     if so_far.is_within(settings.max_error) or trials == settings.max_trials { return so_far }
   }
 }
@@ -82,13 +88,13 @@ pub fn sample(family: Family, chromosomes: Genome, settings: Settings) -> Sample
 fn run_trials(
   family: Family,
   chromosomes: Genome,
-  seed: Int,
+  settings: Settings,
   first: Int,
   count: Size,
 ) -> List<Shared> {
   parallel.filled_by(count, index => {
-    var rng = random.stream(seed, first + index)
-    family.drop_genes(chromosomes, edit rng)
+    var rng = random.stream(settings.seed, first + index)
+    family.drop_genes(chromosomes, settings.min_segment, edit rng)
   })
 }
 

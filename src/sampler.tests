@@ -70,10 +70,11 @@ test "each trial has the seed's stream of its own number, however late it runs" 
   chromosomes = genome.read("1 5")
   one_by_one = List.filled_by(batch_size, index => {
     var rng = random.stream(7, first + index)
-    half_siblings().drop_genes(chromosomes, edit rng)
+    half_siblings().drop_genes(chromosomes, 0, edit rng)
   })
 
-  expect run_trials(half_siblings(), chromosomes, 7, first, batch_size) == one_by_one
+  expect run_trials(half_siblings(), chromosomes, settings(1.0, 100, 7), first, batch_size)
+    == one_by_one
 }
 
 test "a parent and child need no allowance for error" {

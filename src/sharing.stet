@@ -25,11 +25,42 @@ spec fn copies_at(a: Pair, b: Pair, place: Int) -> Int {
   max(straight, crossed)
 }
 
+// Where the segment that covers this place starts.
+spec fn segment_start(a: Pair, b: Pair, place: Int) -> Int {
+  if place > 0 and copies_at(a, b, place - 1) > 0 { segment_start(a, b, place - 1) } else { place }
+}
+
+// The first place after that segment.
+spec fn segment_end(a: Pair, b: Pair, place: Int) -> Int {
+  decreases a.paternal.length() - place
+
+  if place >= a.paternal.length() or copies_at(a, b, place) == 0 { return place }
+  segment_end(a, b, place + 1)
+}
+
+// Whether this place is in a segment that's long enough to count.
+spec fn counts(a: Pair, b: Pair, min_segment: Int, place: Int) -> Bool {
+  copies_at(a, b, place) > 0
+    and segment_end(a, b, place) - segment_start(a, b, place) >= min_segment
+}
+
 // Whether `found` is what a look at every single place before `end` would find.
-spec fn is_found_before(found: Shared, a: Pair, b: Pair, end: Int) -> Bool {
-  found.segments == range_list(0, end).count(place => starts_segment(a, b, place))
-    and found.length == range_list(0, end).count(place => copies_at(a, b, place) > 0)
-    and found.double_length == range_list(0, end).count(place => copies_at(a, b, place) == 2)
+spec fn is_found_before(found: Shared, a: Pair, b: Pair, min_segment: Int, end: Int) -> Bool {
+  found.segments == segments_before(a, b, min_segment, end)
+    and found.length == length_before(a, b, min_segment, end)
+    and found.double_length == double_length_before(a, b, min_segment, end)
+}
+
+spec fn segments_before(a: Pair, b: Pair, min_segment: Int, end: Int) -> Int {
+  range_list(0, end).count(at => counts(a, b, min_segment, at) and starts_segment(a, b, at))
+}
+
+spec fn length_before(a: Pair, b: Pair, min_segment: Int, end: Int) -> Int {
+  range_list(0, end).count(at => counts(a, b, min_segment, at))
+}
+
+spec fn double_length_before(a: Pair, b: Pair, min_segment: Int, end: Int) -> Int {
+  range_list(0, end).count(at => counts(a, b, min_segment, at) and copies_at(a, b, at) == 2)
 }
 
 spec fn starts_segment(a: Pair, b: Pair, place: Int) -> Bool {
@@ -40,36 +71,57 @@ spec fn has_copy_from(child: Pair, parent: Pair) -> Bool {
   strands.comes_from(child.paternal, parent) or strands.comes_from(child.maternal, parent)
 }
 
-// Compares two people's copies of one chromosome.
-pub fn compare(a: Pair, b: Pair) -> Shared {
+// Compares two people's copies of one chromosome, leaving out segments shorter than `min_segment`.
+pub fn compare(a: Pair, b: Pair, min_segment: Int) -> Shared {
   require a.paternal.length() == b.paternal.length()
 
-  claim is_found_before(result, a, b, a.paternal.length())
+  claim is_found_before(result, a, b, min_segment, a.paternal.length())
 
   // Nobody shares more DNA than they have, or has a segment with no length.
   claim 0 <= result.double_length <= result.length <= a.paternal.length()
   claim result.segments <= result.length and (result.segments == 0) == (result.length == 0)
 
+  // No total is too small for its segments to be as long as was asked.
+  claim result.length >= result.segments * min_segment
+
   // If one has a copy from the other, the whole chromosome is one segment.
   claim if has_copy_from(a, b) or has_copy_from(b, a) {
-    result.segments == 1 and result.length == a.paternal.length()
+    if a.paternal.length() >= min_segment {
+      result.segments == 1 and result.length == a.paternal.length()
+    } else {
+      result.segments == 0 and result.length == 0
+    }
   }
 
-  var found = Shared {}, start = 0, is_in_segment = false
+  // `segment` is the one that reaches `start`, if any. It isn't judged until it ends.
+  var found = Shared {}, segment = Shared {}, start = 0
 
   // Each strand's current piece.
   var a_paternal = 0, a_maternal = 0, b_paternal = 0, b_maternal = 0
   while start < a.paternal.length() {
     // Each step takes a stretch on which no source changes, and counts it as if place by place.
-    invariant is_found_before(found, a, b, start)
-    invariant 0 <= found.double_length <= found.length <= start <= a.paternal.length()
+    invariant is_found_before(found, a, b, min_segment, start - segment.length)
+    invariant 0 <= found.double_length <= found.length <= start - segment.length
     invariant 0 <= found.segments <= found.length and (found.segments == 0) == (found.length == 0)
-    invariant if is_in_segment { found.segments > 0 }
-    invariant if has_copy_from(a, b) or has_copy_from(b, a) {
-      found.length == start and found.segments == min(start, 1) and is_in_segment == (start > 0)
+    invariant found.length >= found.segments * min_segment
+    invariant 0 <= segment.double_length <= segment.length <= start <= a.paternal.length()
+    invariant segment.segments == min(segment.length, 1)
+    invariant segment.double_length
+      == doubles_before(a, b, start) - doubles_before(a, b, start - segment.length)
+    invariant if start < a.paternal.length() {
+      is_unbroken(a, b, start - segment.length, start)
+    } else {
+      segment.length == 0
     }
 
-    invariant is_in_segment == (start > 0 and copies_at(a, b, start - 1) > 0)
+    invariant if has_copy_from(a, b) or has_copy_from(b, a) {
+      if start == a.paternal.length() and start >= min_segment {
+        found.segments == 1 and found.length == start
+      } else {
+        found.length == 0 and (start == a.paternal.length() or segment.length == start)
+      }
+    }
+
     invariant is_current(a.paternal, a_paternal, start), is_current(a.maternal, a_maternal, start)
     invariant is_current(b.paternal, b_paternal, start), is_current(b.maternal, b_maternal, start)
 
@@ -87,12 +139,29 @@ pub fn compare(a: Pair, b: Pair) -> Shared {
       strands.piece_covers(b.maternal, b_maternal)
     }
 
-    proof count_stretch(a, b, start, end, copies)
+    proof count_doubles(a, b, start, end, copies)
 
-    if copies > 0 and not is_in_segment { found.segments += 1 }
-    if copies > 0 { found.length += end - start }
-    if copies == 2 { found.double_length += end - start }
-    is_in_segment = copies > 0
+    if copies > 0 {
+      segment.segments = 1
+      segment.length += end - start
+      if copies == 2 { segment.double_length += end - start }
+    }
+
+    if copies == 0 or end == a.paternal.length() {
+      spec to = if copies == 0 { start } else { end }
+      spec from = to - segment.length
+      spec is_long = segment.length >= min_segment
+      prove every place in from..to { counts(a, b, min_segment, place) == is_long } by {
+        finds_start(a, b, from, place)
+        finds_end(a, b, place, to)
+      }
+
+      proof count_segment(a, b, min_segment, from, to, is_long)
+      proof count_gap(a, b, min_segment, to, end)
+
+      if segment.length >= min_segment { found.add(segment) }
+      segment = Shared {}
+    }
 
     if a1.end == end { a_paternal += 1 }
     if a2.end == end { a_maternal += 1 }

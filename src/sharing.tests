@@ -15,18 +15,32 @@ fn pair(paternal: Str, maternal: Str) -> Pair {
 }
 
 test "separate stretches are separate segments" {
-  expect compare(pair("aabba", "ccccc"), pair("ddddd", "aaaaa"))
+  expect compare(pair("aabba", "ccccc"), pair("ddddd", "aaaaa"), 0)
     == Shared { segments: 2, length: 3 }
-  expect compare(pair("ab", "cc"), pair("ba", "dd")) == Shared {}
+  expect compare(pair("ab", "cc"), pair("ba", "dd"), 0) == Shared {}
 }
 
 test "a segment goes on where its source changes" {
-  expect compare(pair("aaaa", "bbbb"), pair("aabb", "cccc")) == Shared { segments: 1, length: 4 }
+  expect compare(pair("aaaa", "bbbb"), pair("aabb", "cccc"), 0) == Shared { segments: 1, length: 4 }
 }
 
 test "an inbred person's two copies don't both match one copy" {
-  expect compare(pair("aa", "aa"), pair("aa", "ba"))
+  expect compare(pair("aa", "aa"), pair("aa", "ba"), 0)
     == Shared { segments: 1, length: 2, double_length: 1 }
+}
+
+test "a segment counts if it's at least as long as the least, wherever it is" {
+  (ours, theirs) = (pair("aabaaaba", "cccccccc"), pair("aaaaaaaa", "dddddddd"))
+  expect compare(ours, theirs, 1) == Shared { segments: 3, length: 6 }
+  expect compare(ours, theirs, 2) == Shared { segments: 2, length: 5 }
+  expect compare(ours, theirs, 3) == Shared { segments: 1, length: 3 }
+  expect compare(ours, theirs, 4) == Shared {}
+}
+
+test "a segment is judged by its whole length, however its source and its copies change" {
+  (ours, theirs) = (pair("aabb", "cccc"), pair("aabd", "eccc"))
+  expect compare(ours, theirs, 4) == Shared { segments: 1, length: 4, double_length: 2 }
+  expect compare(ours, theirs, 5) == Shared {}
 }
 
 type Source = a | b | c | d
@@ -44,9 +58,13 @@ test "agrees with comparing one place at a time" (first: [Source; 4], rest: List
     )
   )
 
-  expect compare(pair(copies[0], copies[1]), pair(copies[2], copies[3])) == Shared {
-    segments: in_common.split_where(n => n == 0).count(run => not run.is_empty()),
-    length: in_common.count(n => n > 0),
-    double_length: in_common.count(n => n == 2),
+  (ours, theirs) = (pair(copies[0], copies[1]), pair(copies[2], copies[3]))
+  for min_segment in 0..=places.size + 1 {
+    runs = in_common.split_where(n => n == 0).filter(run => run.size >= max(min_segment, 1))
+    expect compare(ours, theirs, min_segment) == Shared {
+      segments: runs.size,
+      length: runs.sum(run => run.size),
+      double_length: runs.sum(run => run.count(n => n == 2)),
+    }
   }
 }

@@ -7,18 +7,64 @@ spec fn is_current(strand: strands.Strand, index: Int, place: Int) -> Bool {
     and reach(strand.pieces[..index]) <= place < strand.pieces[index].end
 }
 
-// What a stretch adds to each count, if the same number of copies is shared all along it.
-proof fn count_stretch(a: Pair, b: Pair, start: Int, end: Int, copies: Int) {
-  require 0 <= start < end, every place in start..end { copies_at(a, b, place) == copies }
-  claim range_list(0, end).count(place => starts_segment(a, b, place))
-    == range_list(0, start).count(place => starts_segment(a, b, place))
-      + Int(starts_segment(a, b, start))
-  claim range_list(0, end).count(place => copies_at(a, b, place) > 0)
-    == range_list(0, start).count(place => copies_at(a, b, place) > 0)
-      + if copies > 0 { end - start } else { 0 }
-  claim range_list(0, end).count(place => copies_at(a, b, place) == 2)
-    == range_list(0, start).count(place => copies_at(a, b, place) == 2)
-      + if copies == 2 { end - start } else { 0 }
+// Whether every place from `start` to `end` is shared, and the one before them isn't.
+spec fn is_unbroken(a: Pair, b: Pair, start: Int, end: Int) -> Bool {
+  (start == 0 or copies_at(a, b, start - 1) == 0)
+    and every place in start..end { copies_at(a, b, place) > 0 }
+}
 
-  if end > start + 1 { count_stretch(a, b, start, end - 1, copies) }
+// The number of places before `end` at which both copies are shared.
+spec fn doubles_before(a: Pair, b: Pair, end: Int) -> Int {
+  range_list(0, end).count(place => copies_at(a, b, place) == 2)
+}
+
+// What a stretch adds to that, if the same number of copies is shared all along it.
+proof fn count_doubles(a: Pair, b: Pair, start: Int, end: Int, copies: Int) {
+  require 0 <= start <= end, every place in start..end { copies_at(a, b, place) == copies }
+  claim doubles_before(a, b, end)
+    == doubles_before(a, b, start) + if copies == 2 { end - start } else { 0 }
+
+  if end > start { count_doubles(a, b, start, end - 1, copies) }
+}
+
+proof fn finds_start(a: Pair, b: Pair, start: Int, place: Int) {
+  require 0 <= start <= place, is_unbroken(a, b, start, place)
+  claim segment_start(a, b, place) == start
+
+  if place > start { finds_start(a, b, start, place - 1) }
+}
+
+proof fn finds_end(a: Pair, b: Pair, place: Int, end: Int) {
+  require place <= end <= a.paternal.length(), every at in place..end { copies_at(a, b, at) > 0 }
+  require end == a.paternal.length() or copies_at(a, b, end) == 0
+  claim segment_end(a, b, place) == end
+  decreases end - place
+
+  if place < end { finds_end(a, b, place + 1, end) }
+}
+
+// What the first part of a segment adds to each count, if all of its places count or none do.
+proof fn count_segment(a: Pair, b: Pair, min_segment: Int, start: Int, end: Int, is_long: Bool) {
+  require 0 <= start <= end, is_unbroken(a, b, start, end)
+  require every place in start..end { counts(a, b, min_segment, place) == is_long }
+  claim segments_before(a, b, min_segment, end)
+    == segments_before(a, b, min_segment, start) + Int(is_long and end > start)
+  claim length_before(a, b, min_segment, end)
+    == length_before(a, b, min_segment, start) + if is_long { end - start } else { 0 }
+  claim double_length_before(a, b, min_segment, end)
+    == double_length_before(a, b, min_segment, start)
+      + if is_long { doubles_before(a, b, end) - doubles_before(a, b, start) } else { 0 }
+
+  if end > start { count_segment(a, b, min_segment, start, end - 1, is_long) }
+}
+
+// A stretch on which nothing is shared adds nothing.
+proof fn count_gap(a: Pair, b: Pair, min_segment: Int, start: Int, end: Int) {
+  require 0 <= start <= end, every place in start..end { copies_at(a, b, place) == 0 }
+  claim segments_before(a, b, min_segment, end) == segments_before(a, b, min_segment, start)
+  claim length_before(a, b, min_segment, end) == length_before(a, b, min_segment, start)
+  claim double_length_before(a, b, min_segment, end)
+    == double_length_before(a, b, min_segment, start)
+
+  if end > start { count_gap(a, b, min_segment, start, end - 1) }
 }
