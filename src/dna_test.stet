@@ -1,15 +1,44 @@
 // The values of the options for comparing with a DNA test, and whether they fit the genome.
-import ./genome { Genome }
+import ./bands { Cuts }
+import ./genome { Genome, Length }
 
 // A length as it was given. It may be too long for any genome.
 pub type Morgans = F64 where it >= 0.0, "can't be negative"
 
-pub type Problem = segment_too_long
+// The value of --bands.
+pub type GivenCuts { lengths: List<F64> }
+
+pub GivenCuts is Shown {
+  fn text(self) -> Text { @lengths.map(morgans => "{morgans}").join(",") }
+}
+
+pub GivenCuts is FromText {
+  misfit = "needs lengths above 0 that rise, with commas between them, such as 0.4,0.5"
+
+  fn read(text: Str) -> GivenCuts? {
+    var lengths = List<F64>(), previous = 0.0
+    for word in text.split(',') {
+      morgans = try word.to_float()
+      if not rises_once_rounded(previous, morgans) { return none }
+      lengths.push(morgans)
+      previous = morgans
+    }
+
+    GivenCuts { lengths }
+  }
+}
+
+fn rises_once_rounded(low: F64, high: F64) -> Bool {
+  low < high and (genome.to_units(high) is none or genome.to_units(high) != genome.to_units(low))
+}
+
+pub type Problem = segment_too_long | cut_too_long
 
 pub Problem is Shown {
   fn text(self) -> Text {
     mistake = match self {
       :segment_too_long => "--min-segment is longer than every chromosome"
+      :cut_too_long => "--bands has a cut above the whole genome's length"
     }
 
     "{mistake}. Lengths are in morgans, so centimorgans must be divided by 100"
@@ -20,4 +49,15 @@ pub Problem is Shown {
 pub fn min_segment_for(morgans: Morgans, chromosomes: Genome) -> Int {
   if genome.to_units(morgans) is some(length) and length <= chromosomes.longest() { return length }
   fail Problem.segment_too_long
+}
+
+// Rounds the cuts, none of which may be above the genome's length.
+pub fn cuts_for(given: GivenCuts?, chromosomes: Genome) -> Cuts {
+  cuts = given else return []
+  cuts.lengths.map(morgans => cut_for(morgans, chromosomes))
+}
+
+fn cut_for(morgans: F64, chromosomes: Genome) -> Length {
+  if genome.to_units(morgans) is some(cut) and cut <= chromosomes.total { return cut }
+  fail Problem.cut_too_long
 }

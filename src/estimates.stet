@@ -73,6 +73,13 @@ pub fn Moments.standard_deviation(self, surprise: F64) -> Estimate {
 
 fn Moments.variance(self) -> F64 { @squares / (@count - 1.0) }
 
+// The chance of an outcome that came up `hits` times: the mean of that many ones, and zeros for the
+// other trials.
+pub fn chance(hits: Int, trials: Int, surprise: F64) -> Estimate {
+  share = F64(hits) / F64(trials)
+  Moments { count: F64(trials), average: share, squares: share * F64(trials - hits) }.mean(surprise)
+}
+
 // The total of some amounts, divided by the total number of items that they're made of.
 pub type PerItem { amounts: Moments, items: Moments, products: F64 }
 

@@ -43,6 +43,15 @@ test "the mean per item agrees with the textbook's ratio estimator" (rest: List<
     .is_near(residuals * n / (n - 1.0) / all_items.powi(2), 1e-6)
 }
 
+test "a chance is the mean of ones and zeros, floor included" (a: Bool, b: Bool, rest: List<Bool>) {
+  hits = rest + [a, b]
+  for surprise in [0.0, 1.0] {
+    mean = moments_of(hits.map(is_hit => F64(Int(is_hit)))).mean(surprise)
+    expect chance(hits.count(is_hit => is_hit), hits.size, surprise)
+      .is_near(mean.value, mean.standard_error)
+  }
+}
+
 test "trials that all came out the same aren't taken for certainty" {
   zeros = moments_of(List.filled(100, 0.0))
   expect zeros.mean(2.0).is_near(0.0, 0.06)

@@ -472,6 +472,107 @@ test "a least segment that's malformed or negative is a wrong command line" with
   expect_wrong_value("--min-segment", each("", "7cM", "0,07", "nan", "inf", "-1", "-1e-12"))
 }
 
+test "a band that's impossible for fourth cousins still has an error" with scenarios {
+  stdout = """
+    a4 and b4, from 1,000 trials, counting segments of at least 0.07 morgans
+                                         estimate  standard error
+    Fraction of DNA shared               0.00169   0.00012
+      standard deviation                 0.00246   0.00031
+    Number of shared segments            0.735     0.031
+      standard deviation                 0.970     0.038
+    Their total length (morgans)         0.1196    0.0086
+      standard deviation                 0.175     0.022
+    Their mean length (morgans)          0.1627    0.0046
+    Chance of sharing any DNA            0.481     0.016
+    Chance of a total below 0.05         0.519     0.016
+    Chance of a total from 0.05 to 0.07  0.0000    0.0030
+    Chance of a total from 0.07 to 0.3   0.341     0.015
+    Chance of a total of 0.3 or more     0.140     0.011
+
+    """
+
+  var tree = "g\nh\na0 g h\nb0 g h\n"
+  for n in 0..4 { tree.add("a{n + 1} a{n} ?\nb{n + 1} b{n} ?\n") }
+
+  with_tool(() => {
+    write_file("tree", tree)
+    write_file("lengths", human_chromosomes)
+    options = "--min-segment 0.07 --bands 0.05,0.07,0.3"
+    expect run_command("tree lengths a4 b4 --seed 1 --max-error 0.05 {options}")
+      == CommandResult { stdout }
+  })
+}
+
+test "a whole chromosome can be exactly the least segment, and exactly on a cut" with scenarios {
+  stdout = """
+    ann and bob, from 1,000 trials, counting segments of at least 0.5 morgans
+                                       estimate  standard error
+    Fraction of DNA shared             0.3421    0.0077
+      standard deviation               0.2426    0.0043
+    Number of shared segments          1.066     0.022
+      standard deviation               0.691     0.011
+    Their total length (morgans)       0.726     0.015
+      standard deviation               0.4811    0.0076
+    Their mean length (morgans)        0.6813    0.0053
+    Chance of sharing any DNA          0.792     0.013
+    Chance of a total below 0.5        0.208     0.013
+    Chance of a total from 0.5 to 1.5  0.696     0.015
+    Chance of a total of 1.5 or more   0.0960    0.0093
+
+    """
+
+  with_tool(() => {
+    write_file("tree", "dad\nmum\nann dad mum\nbob dad mum\n")
+    write_file("lengths", "1 1\n2 0.5\n")
+    options = "--min-segment 0.5 --bands 0.5,1.5"
+    expect run_command("tree lengths ann bob --seed 2 --max-error 0.05 {options}")
+      == CommandResult { stdout }
+  })
+}
+
+test "a band keeps the sampling going, and is withheld if the trials run out" with scenarios {
+  stdout = """
+    g and k, from 1,000 trials
+                                       estimate  standard error
+    Fraction of DNA shared             0.4304    0.0084
+      standard deviation               0.2657    0.0055
+    Number of shared segments          0.889     0.013
+      standard deviation               0.413     0.013
+    Their total length (morgans)       0.2222    0.0037
+      standard deviation               0.1174    0.0022
+    Their mean length (morgans)        0.2499    0.0033
+    Chance of sharing any DNA          0.853     0.011
+    Chance of a total below 0.1        0.220     0.013
+    Chance of a total from 0.1 to 0.3  0.167     0.012
+    Chance of a total of 0.3 or more   withheld  0.015
+
+    """
+
+  with_tool(() => {
+    write_file("tree", inbred_tree)
+    write_file("lengths", "1 0.3\n")
+    command = "tree lengths g k --seed 1 --max-error 0.0145 --min-segment 0 --bands 0.1,0.3"
+    expect run_command("{command} --max-trials 1000")
+      == CommandResult { ..refusal(3, advice), stdout }
+    longer = run_command(command)
+    expect longer.exit_code == 0 and longer.stdout.starts_with("g and k, from 2,000 trials\n")
+  })
+}
+
+test "a cut above the genome's length is refused for anyone, with no warning" with scenarios {
+  names = each("ann bo", "dad mom")
+  second = each("2", "X")
+  with_tool(() => {
+    write_file("lengths", "1 1\n{second} 0.5\n")
+    expect run_command("tree lengths {names} --seed 1 --max-error 0.05 --bands 1,1.500000001")
+      == too_long("--bands has a cut above the whole genome's length")
+  })
+}
+
+test "cuts that are malformed, too low or out of order are a wrong command line" with scenarios {
+  expect_wrong_value("--bands", each("", "1,", ",1", "1,,2", "1;2", "nan", "0", "-1", "90,80"))
+}
+
 test "a wrong command line is refused" with scenarios {
   arguments = each(
     "ann --seed 1 --max-error 1",

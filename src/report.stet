@@ -4,13 +4,19 @@ import ./estimates { ErrorLimit, Estimate }
 import ./genome
 import ./sampler { Measure, Sample }
 
-table label(measure: Measure) -> Str {
-  :fraction       => "Fraction of DNA shared"
-  :segments       => "Number of shared segments"
-  :total_length   => "Their total length (morgans)"
-  :segment_length => "Their mean length (morgans)"
-  :chance_of_any  => "Chance of sharing any DNA"
-  :fraction_spread or :segments_spread or :total_length_spread => "  standard deviation"
+fn label(measure: Measure) -> Text {
+  match measure {
+    :fraction => "Fraction of DNA shared"
+    :segments => "Number of shared segments"
+    :total_length => "Their total length (morgans)"
+    :segment_length => "Their mean length (morgans)"
+    :chance_of_any => "Chance of sharing any DNA"
+    :fraction_spread | :segments_spread | :total_length_spread => "  standard deviation"
+    :chance_of(:below(high)) => "Chance of a total below {length_text(high)}"
+    :chance_of(:between(low, high)) =>
+      "Chance of a total from {length_text(low)} to {length_text(high)}"
+    :chance_of(:at_least(low)) => "Chance of a total of {length_text(low)} or more"
+  }
 }
 
 pub fn unrelated(first: Str, second: Str) -> Text {

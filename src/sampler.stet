@@ -1,6 +1,7 @@
 // Runs trials until every estimate is within the error limit, or there are no more to run.
 import parallel
 import random
+import ./bands { Band, BandCounts, Cuts }
 import ./estimates { ErrorLimit, Estimate, Moments, PerItem }
 import ./gene_drop { Family }
 import ./genome { Genome }
@@ -17,6 +18,7 @@ pub data Settings {
   max_error: ErrorLimit,
   max_trials: TrialLimit,
   min_segment: Int = 0,  // A shorter segment doesn't count.
+  cuts: Cuts = [],
 }
 
 // What's estimated. A spread is a standard deviation from one trial to the next.
@@ -29,6 +31,23 @@ pub type Measure =
   | total_length_spread
   | segment_length
   | chance_of_any
+  | chance_of(Band)
+
+// Every report begins with these.
+const usual_measures: List<Measure> = [
+  :fraction,
+  :fraction_spread,
+  :segments,
+  :segments_spread,
+  :total_length,
+  :total_length_spread,
+  :segment_length,
+  :chance_of_any,
+]
+
+fn Settings.measures(self) -> List<Measure> {
+  usual_measures + bands.made_by(@cuts).map(band => Measure.chance_of(band))
+}
 
 pub data Finding { measure: Measure, estimate: Estimate }
 pub data Sample { trials: Int, findings: List<Finding>, min_segment: Int = 0 }
@@ -48,8 +67,8 @@ pub fn Sample.is_within(self, limit: ErrorLimit) -> Bool {
 
 pub fn sample(family: Family, chromosomes: Genome, settings: Settings) -> Sample {
   // There's a finding for each measure.
-  claim result.findings.size == Measure.all.size
-  claim every index, finding in result.findings { finding.measure == Measure.all[index] }
+  claim result.findings.size == settings.measures().size
+  claim every index, finding in result.findings { finding.measure == settings.measures()[index] }
 
   // It only stops short of the trial limit after a whole batch, and with nothing to withhold.
   claim 0 < result.trials <= settings.max_trials
@@ -68,7 +87,8 @@ pub fn sample(family: Family, chromosomes: Genome, settings: Settings) -> Sample
   claim result.min_segment == settings.min_segment
 
   surprise = surprise_for(family, chromosomes)
-  var tally = Tally {}, trials = 0
+  measures = settings.measures()
+  var tally = Tally { bands: BandCounts.new(settings.cuts) }, trials = 0
   loop {
     count = min(batch_size, settings.max_trials - trials)
     for shared in run_trials(family, chromosomes, settings, trials, count) {
@@ -77,7 +97,7 @@ pub fn sample(family: Family, chromosomes: Genome, settings: Settings) -> Sample
 
     trials += count
     findings =
-      Measure.all.map(measure => Finding { measure, estimate: tally.estimate(measure, surprise) })
+      measures.map(measure => Finding { measure, estimate: tally.estimate(measure, surprise) })
     so_far = Sample { trials, findings, min_segment: settings.min_segment }
     if so_far.is_within(settings.max_error) or trials == settings.max_trials { return so_far }
   }
@@ -120,20 +140,24 @@ fn fraction_shared(shared: Shared, chromosomes: Genome) -> F64 {
 }
 
 type Tally {
+  trials: Int = 0,
   fraction: Moments = Moments.new(),
   segments: Moments = Moments.new(),
   total_length: Moments = Moments.new(),
   segment_length: PerItem = PerItem.new(),
   has_any: Moments = Moments.new(),
+  bands: BandCounts = BandCounts.new([]),
 }
 
 fn Tally.add(edit self, shared: Shared, chromosomes: Genome) {
   morgans = genome.to_morgans(shared.length)
+  @trials += 1
   @fraction.add(fraction_shared(shared, chromosomes))
   @segments.add(F64(shared.segments))
   @total_length.add(morgans)
   @segment_length.add(morgans, F64(shared.segments))
   @has_any.add(if shared.segments > 0 { 1.0 } else { 0.0 })
+  @bands.add(shared.length)
 }
 
 // Distant relatives who share a segment often share another nearby. Much of the count's spread
@@ -150,5 +174,6 @@ fn Tally.estimate(self, measure: Measure, surprise: Surprise) -> Estimate {
     :total_length_spread => @total_length.standard_deviation(surprise.morgans)
     :segment_length => @segment_length.mean(surprise.morgans, surprise.count)
     :chance_of_any => @has_any.mean(surprise.count)
+    :chance_of(band) => estimates.chance(@bands.trials_in(band), @trials, surprise.count)
   }
 }

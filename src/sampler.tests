@@ -11,9 +11,12 @@ fn value_of(estimate: Estimate) -> F64 {
 }
 
 fn Sample.get(self, measure: Measure) -> (F64, F64) {
-  estimate = @findings[Int(measure)].estimate
-  (value_of(estimate), estimate.standard_error)
+  found =
+    @findings.first_where(finding => finding.measure == measure) else panic("it was asked for")
+  (value_of(found.estimate), found.estimate.standard_error)
 }
+
+fn Measure.row(self) -> Int { usual_measures.find(self) else panic("it's a usual measure") }
 
 fn settings(max_error: ErrorLimit, max_trials: TrialLimit, seed: Int = 1) -> Settings {
   Settings { seed, max_error, max_trials }
@@ -36,8 +39,8 @@ fn estimate_with(error: F64) -> Estimate {
 }
 
 test "any one estimate that's above the limit keeps the sampling going" {
-  worst = each(Measure.all)
-  findings = Measure.all.map(measure => Finding {
+  worst = each(usual_measures)
+  findings = usual_measures.map(measure => Finding {
     measure,
     estimate: estimate_with(if measure == worst { 2.0 } else { 1.0 }),
   })
@@ -80,7 +83,7 @@ test "each trial has the seed's stream of its own number, however late it runs" 
 test "a parent and child need no allowance for error" {
   found = sample(relatives("a\nb a ?"), genome.read("1 1\n2 3"), settings(1e-300, 5000))
   expect found.trials == batch_size
-  expect Measure.all.map(measure => found.get(measure).0)
+  expect usual_measures.map(measure => found.get(measure).0)
     == [0.5, 0.0, 2.0, 0.0, 4.0, 0.0, 2.0, 1.0]
 }
 
@@ -143,7 +146,7 @@ test "no error is less than one more trial with the longest segment would move i
   surprised.add(Shared { segments: 1, length: 3_000_000_000 }, chromosomes)
 
   surprise = surprise_for(half_siblings(), chromosomes)
-  for measure in Measure.all {
+  for measure in usual_measures {
     estimate = tally.estimate(measure, surprise)
     move = value_of(surprised.estimate(measure, surprise)) - value_of(estimate)
     expect estimate.standard_error >= move.abs()
@@ -192,7 +195,7 @@ fn expect_errors_allow_for(
   }
 
   surprise = surprise_for(family, chromosomes)
-  for measure in Measure.all {
+  for measure in usual_measures {
     estimate = tally.estimate(measure, surprise)
     expect estimate.covers(once.estimate(measure, surprise))
     if means.has(measure) {
@@ -272,7 +275,7 @@ test "an error is 0 just where the value is certain, for any relatives in a smal
     (some(fewest), some(most)) = (copies.min(), copies.max()) else panic("there's a way to pick")
     for (first, second) in [(5, other), (other, 5)] {
       found = sample(Family.of(tree, first, second), genome.read("1 1\n2 0.5"), settings(1.0, 100))
-      for measure in Measure.all {
+      for measure in usual_measures {
         (value, error) = found.get(measure)
         if certain_value(measure, fewest, most) is some(certain) {
           expect (value, error) == (certain, 0.0)
@@ -297,6 +300,7 @@ fn half_sibling_formula(measure: Measure) -> F64 {
     :total_length_spread => length_spread
     :segment_length => 0.5 / 1.5
     :chance_of_any => 1.0 - (-2.0).exp() / 2.0
+    else => panic("it's a usual measure")
   }
 }
 
@@ -304,7 +308,7 @@ fn half_sibling_formula(measure: Measure) -> F64 {
 fn exact_answers(tree: Str, chromosomes: Genome) -> List<F64> {
   lengths = chromosomes.lengths.map(length => F64(length) / 1e9)
   exact = exact_model.sharing(pedigree.read(tree).parents, 0, 1, lengths)
-  Measure.all.map(measure => match measure {
+  usual_measures.map(measure => match measure {
     :fraction => exact.both_copies.mean / (2.0 * lengths.sum())
     :fraction_spread => exact.both_copies.variance.sqrt() / (2.0 * lengths.sum())
     :segments => exact.segments.mean
@@ -313,16 +317,17 @@ fn exact_answers(tree: Str, chromosomes: Genome) -> List<F64> {
     :total_length_spread => exact.length.variance.sqrt()
     :segment_length => exact.length.mean / exact.segments.mean
     :chance_of_any => 1.0 - exact.chance_of_none
+    else => panic("it's a usual measure")
   })
 }
 
 test "the exact model agrees with formulas that were worked out by hand" {
   answers = exact_answers(half_cousins(0), genome.read("1 1"))
-  for measure in Measure.all {
-    expect answers[Int(measure)].is_near(half_sibling_formula(measure), 1e-9)
+  for measure in usual_measures {
+    expect answers[measure.row()].is_near(half_sibling_formula(measure), 1e-9)
   }
 
-  expect exact_answers(half_cousins(5), genome.read("1 1"))[Int(Measure.segments)]
+  expect exact_answers(half_cousins(5), genome.read("1 1"))[Measure.segments.row()]
     .is_near(13.0 / 2048.0, 1e-9)
 }
 
@@ -352,9 +357,9 @@ fn misses_from(
   family = relatives(tree)
   chromosomes = genome.read(lengths)
   samples = List.filled_by(seeds, seed => sample(family, chromosomes, Settings { ..limits, seed }))
-  Measure.all.map(measure => samples.map(found => {
+  usual_measures.map(measure => samples.map(found => {
     (value, error) = found.get(measure)
-    (value - answers[Int(measure)]) / error
+    (value - answers[measure.row()]) / error
   }))
 }
 
@@ -409,7 +414,7 @@ fn inbred_line(line: Str, generations: Int, father: Str, mother: Str) -> Text {
 // the truth.
 fn expect_honest_errors(tree: Str, lengths: Str, trials: TrialLimit) {
   long_run = sample(relatives(tree), genome.read(lengths), settings(1e-9, 1000 * trials, -1))
-  answers = Measure.all.map(measure => long_run.get(measure).0)
+  answers = usual_measures.map(measure => long_run.get(measure).0)
   for by_seed in misses_from(answers, tree, lengths, settings(1e-9, trials), 400) {
     expect by_seed.count(miss => not miss.abs() <= 3.0) <= 8
   }
