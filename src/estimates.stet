@@ -4,6 +4,8 @@
 // happens when an outcome is too rare to have come up yet. So each estimate here takes a
 // `surprise`: how far one more trial could plausibly be from the rest. The standard error is never
 // less than the amount by which such a trial would move the estimate.
+import ./genome
+import ./ranking { Ranking }
 
 pub type ErrorLimit = F64 where it > 0.0, "has to be above 0"
 
@@ -116,4 +118,47 @@ pub fn PerItem.mean(self, amount_surprise: F64, items_surprise: F64) -> Estimate
   least_error =
     (amount_surprise + surprises_in_mean * items_surprise * ratio) / (n * @items.average)
   Estimate { value: ratio, standard_error: max(usual_error, least_error) }
+}
+
+pub type Percentage = Decimal(1)
+pub type Percentile = Percentage where 0.1 <= it <= 99.9
+
+// The fewest trials that are at least this percentage of them all.
+fn rank_of(percent: Percentile, trials: Size) -> Int {
+  claim 1000 * (result - 1) < percent.units * trials <= 1000 * result
+
+  (percent.units * trials).ceil_div(1000)
+}
+
+// Three would do for one look at the errors, but the sampling may stop at any of a thousand looks.
+const deviations_allowed_for = 4
+
+// The totals have ties and gaps, so the usual formula, which needs their density, won't do. But the
+// number of trials below the true percentile is binomial, whatever the totals are like. So if that
+// number is within z standard deviations of its mean, this is within z errors of the truth.
+//
+// A surprise of 0 means that every trial has to have the same total.
+pub fn percentile(edit totals: Ranking, percent: Percentile, surprise: F64) -> Estimate {
+  rank = rank_of(percent, totals.size)
+  value = morgans_at(edit totals, rank)
+  if surprise == 0.0 { return Estimate { value, standard_error: 0.0 } }
+
+  n = F64(totals.size)
+  share = F64(percent.units) / 1000.0
+  deviation = (n * share * (1.0 - share)).sqrt()
+  var standard_error = surprises_in_mean * surprise / n
+  for z in 1..=deviations_allowed_for {
+    reach = ((F64(z) * deviation).ceil() + 1.0).to_int() else panic("it's a number of trials")
+    above = morgans_at(edit totals, rank + reach) - value
+    below = value - morgans_at(edit totals, rank - reach)
+    standard_error = max(standard_error, max(above, below) / F64(z))
+  }
+
+  Estimate { value, standard_error }
+}
+
+// Beyond the trials that have run, a total could be anything that's possible.
+fn morgans_at(edit totals: Ranking, rank: Int) -> F64 {
+  if rank < 1 { return 0.0 }
+  genome.to_morgans(if rank > totals.size { totals.most_possible } else { totals.at_rank(rank) })
 }

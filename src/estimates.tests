@@ -79,3 +79,59 @@ test "one item, or none, says little about the mean per item" {
   expect per_item.mean(2.0, 0.0).is_near(0.1, 2.0)
   expect per_item.mean(2.0, 1.0).is_near(0.1, 2.3)
 }
+
+// Totals in hundredths of a morgan, from a genome of 30 morgans.
+fn ranking_of(centimorgans: [Int]) -> Ranking {
+  var totals = Ranking.new(30_000_000_000)
+  for total in centimorgans { totals.add(total * 10_000_000) }
+  totals
+}
+
+fn percentile_of(centimorgans: [Int], percent: Percentile, surprise: F64 = 1.0) -> Estimate {
+  var totals = ranking_of(centimorgans)
+  percentile(edit totals, percent, surprise)
+}
+
+test "a percentile is the smallest total that so many of the trials don't exceed" (
+  first: u8,
+  rest: List<u8>,
+  percent: Percentile,
+) {
+  totals = ([first] + rest).map(total => Int(total))
+  high_enough = totals.filter(
+    total => 1000 * totals.count(other => other <= total) >= percent.units * totals.size
+  )
+
+  smallest = high_enough.min() else panic("none exceeds the largest")
+  expect percentile_of(totals, percent).value == F64(smallest) / 100.0
+}
+
+test "a percentage that's a whole number of trials is never rounded up to one more" {
+  var totals = ranking_of(List.filled_by(1000, index => index + 1))
+  for tenths in 1..=999 {
+    expect percentile(edit totals, Percentage.units(tenths), 1.0).value == F64(tenths) / 100.0
+  }
+}
+
+test "a percentile's error follows from how far its rank could be out" {
+  // The median's rank among 400 has a standard deviation of 10.
+  expect percentile_of(List.filled_by(400, index => index + 1), 50.0).is_near(2.0, 0.11)
+}
+
+test "a percentile among equal totals has the floor, unless no surprise is possible" {
+  expect percentile_of(List.filled(100, 0), 50.0, 2.0).is_near(0.0, 0.06)
+  expect percentile_of(List.filled(100, 7), 99.9, 0.0)
+    == Estimate { value: 0.07, standard_error: 0.0 }
+}
+
+test "a percentile near a gap in the totals could be on the other side of it" {
+  (zeros, value, error) =
+    each((200, 0.0, 1.2), (199, 1.2, 1.2), (215, 0.0, 0.6), (170, 1.2, 0.4), (240, 0.0, 0.3))
+  expect percentile_of(List.filled(zeros, 0) + List.filled(400 - zeros, 120), 50.0)
+    .is_near(value, error)
+}
+
+test "a percentile with no trials beyond it could be anything that's possible" {
+  expect percentile_of(List.filled(100, 400), 0.1).is_near(4.0, 4.0)
+  expect percentile_of(List.filled(100, 400), 99.9).is_near(4.0, 26.0)
+}
