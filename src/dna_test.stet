@@ -1,9 +1,32 @@
 // The values of the options for comparing with a DNA test, and whether they fit the genome.
 import ./bands { Cuts }
+import ./estimates { Percentage, Percentile }
 import ./genome { Genome, Length }
 
 // A length as it was given. It may be too long for any genome.
 pub type Morgans = F64 where it >= 0.0, "can't be negative"
+
+// The value of --percentiles.
+pub type GivenPercentiles { pub readonly rising: List<Percentile> }
+
+pub GivenPercentiles is Shown {
+  fn text(self) -> Text { @rising.map(percent => percent.text()).join(",") }
+}
+
+pub GivenPercentiles is FromText {
+  misfit = "needs numbers from 0.1 to 99.9, in whole tenths, that rise, such as 2.5,50,97.5"
+
+  fn read(text: Str) -> GivenPercentiles? {
+    var rising = List<Percentile>()
+    for word in text.split(',') {
+      percent = try Percentile.of(try Percentage.read(word))
+      if rising.last() is some(previous) and previous >= percent { return none }
+      rising.push(percent)
+    }
+
+    GivenPercentiles { rising }
+  }
+}
 
 // The value of --bands.
 pub type GivenCuts { lengths: List<F64> }

@@ -5,7 +5,7 @@ import cli
 import io
 import printf
 import system
-import ./dna_test { GivenCuts, Morgans }
+import ./dna_test { GivenCuts, GivenPercentiles, Morgans }
 import ./estimates { ErrorLimit }
 import ./gene_drop { Family }
 import ./genome { Genome }
@@ -29,8 +29,8 @@ data Options {
   max_error: ErrorLimit,  // withhold an estimate whose standard error is above this
   max_trials: TrialLimit = 1_000_000,  // the most trials to run for each pair
   min_segment: Morgans = 0.0,  // count only segments of at least this many morgans
-  // cut the totals at these morgans, such as 0.4,0.5, and give each band's chance
-  bands: GivenCuts?,
+  percentiles: GivenPercentiles?,  // give the total length at each of these, such as 5,50,95
+  bands: GivenCuts?,  // give the chance of a total below, between and above these, such as 0.4,0.5
 }
 
 Options is cli.Cli {
@@ -39,6 +39,7 @@ Options is cli.Cli {
   names as "NAME",
   max_error as "--max-error LIMIT",
   min_segment as "--min-segment LENGTH",
+  percentiles as "--percentiles NUMBERS",
   bands as "--bands LENGTHS"
 }
 
@@ -111,6 +112,7 @@ fn settings_for(options: Options, chromosomes: Genome) -> Settings {
     max_error: options.max_error,
     max_trials: options.max_trials,
     min_segment: dna_test.min_segment_for(options.min_segment, chromosomes),
+    percentiles: options.percentiles?.rising else [],
     cuts: dna_test.cuts_for(options.bands, chromosomes),
   }
 }

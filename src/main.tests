@@ -573,6 +573,104 @@ test "cuts that are malformed, too low or out of order are a wrong command line"
   expect_wrong_value("--bands", each("", "1,", ",1", "1,,2", "1;2", "nan", "0", "-1", "90,80"))
 }
 
+test "the percentiles and the bands are exact for a parent and child" with scenarios {
+  stdout = """
+    dad and son, from 1,000 trials, counting segments of at least 0.5 morgans
+                                      estimate  standard error
+    Fraction of DNA shared            0.4       0
+      standard deviation              0         0
+    Number of shared segments         2         0
+      standard deviation              0         0
+    Their total length (morgans)      2         0
+      standard deviation              0         0
+    Their mean length (morgans)       1         0
+    Chance of sharing any DNA         1         0
+    Total at percentile 2.5           2         0
+    Total at percentile 50            2         0
+    Chance of a total below 1         0         0
+    Chance of a total from 1 to 2     0         0
+    Chance of a total from 2 to 2.5   1         0
+    Chance of a total of 2.5 or more  0         0
+
+    """
+
+  with_tool(() => {
+    write_file("tree", "dad\nson dad ?\n")
+    write_file("lengths", "1 1.5\n2 0.5\n3 0.499999999\n4 0.000000001\n")
+    options = "--min-segment 0.50 --bands 1,2.0,2.5 --percentiles 2.5,50"
+    expect run_command("tree lengths dad son --seed 1 --max-error 0.01 {options}")
+      == CommandResult { stdout }
+  })
+}
+
+test "the percentiles and the bands are exact for an inbred child too" with scenarios {
+  stdout = """
+    k and a, from 1,000 trials, counting segments of at least 1 morgans
+                                    estimate  standard error
+    Fraction of DNA shared          0.5010    0.0030
+      standard deviation            0.0956    0.0022
+    Number of shared segments       1         0
+      standard deviation            0         0
+    Their total length (morgans)    1         0
+      standard deviation            0         0
+    Their mean length (morgans)     1         0
+    Chance of sharing any DNA       1         0
+    Total at percentile 0.1         1         0
+    Total at percentile 99.9        1         0
+    Chance of a total below 1       0         0
+    Chance of a total of 1 or more  1         0
+
+    """
+
+  with_tool(() => {
+    write_file("tree", inbred_tree)
+    write_file("lengths", "1 1\n2 0.25\n")
+    options = "--min-segment 1 --percentiles 0.1,99.9 --bands 1"
+    expect run_command("tree lengths k a --seed 1 --max-error 0.05 {options}")
+      == CommandResult { stdout }
+  })
+}
+
+test "a percentile keeps the sampling going, and is withheld if the trials run out" with scenarios {
+  with_tool(() => {
+    write_file("tree", "a b ?\nb c ?\nc d ?\nd e ?\ne\n")
+    write_file("lengths", "1 2\n2 2\n")
+    command = "tree lengths a e --seed 1 --max-error 0.1 --percentiles 50,99.9"
+    short = run_command("{command} --max-trials 1000")
+    expect short.exit_code == 3 and rows_of(short.stdout).find_where(row => row.value is none) == 9
+    longer = run_command(command)
+    expect longer.exit_code == 0
+      and rows_of(longer.stdout).count(row => row.value is not none) == 10
+  })
+}
+
+test "percentiles and bands leave the first eight rows as they were" with scenarios {
+  options = each("--percentiles 5,50", "--bands 1,2", "--bands 1 --percentiles 50.00")
+  with_tool(() => {
+    command = "tree lengths ann bo --seed 3 --max-error 0.01 --max-trials 2500"
+    expect rows_of(run_command("{command} {options}").stdout)[..8]
+      == rows_of(run_command(command).stdout)
+  })
+}
+
+test "percentiles that are malformed, out of range or out of order are a wrong command line"
+    with scenarios {
+  value = each(
+    "",
+    "5,",
+    "5%",
+    "nan",
+    "0",
+    "-5",
+    "50,100",
+    "2.55",
+    "99.90000000000000001",
+    "5,5.0",
+    "50,5",
+  )
+  expect_wrong_value("--percentiles", value)
+}
+
 test "a wrong command line is refused" with scenarios {
   arguments = each(
     "ann --seed 1 --max-error 1",

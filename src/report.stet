@@ -12,6 +12,7 @@ fn label(measure: Measure) -> Text {
     :segment_length => "Their mean length (morgans)"
     :chance_of_any => "Chance of sharing any DNA"
     :fraction_spread | :segments_spread | :total_length_spread => "  standard deviation"
+    :total_at(percent) => "Total at percentile {percent.text().without_trailing_zeros()}"
     :chance_of(:below(high)) => "Chance of a total below {length_text(high)}"
     :chance_of(:between(low, high)) =>
       "Chance of a total from {length_text(low)} to {length_text(high)}"

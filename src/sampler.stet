@@ -2,9 +2,10 @@
 import parallel
 import random
 import ./bands { Band, BandCounts, Cuts }
-import ./estimates { ErrorLimit, Estimate, Moments, PerItem }
+import ./estimates { ErrorLimit, Estimate, Moments, PerItem, Percentile }
 import ./gene_drop { Family }
 import ./genome { Genome }
+import ./ranking { Ranking }
 import ./sharing { Shared }
 
 // The errors are only looked at between batches, so that a few lucky trials can't end the sampling.
@@ -18,6 +19,7 @@ pub data Settings {
   max_error: ErrorLimit,
   max_trials: TrialLimit,
   min_segment: Int = 0,  // A shorter segment doesn't count.
+  percentiles: List<Percentile> = [],
   cuts: Cuts = [],
 }
 
@@ -31,6 +33,7 @@ pub type Measure =
   | total_length_spread
   | segment_length
   | chance_of_any
+  | total_at(Percentile)
   | chance_of(Band)
 
 // Every report begins with these.
@@ -46,7 +49,9 @@ const usual_measures: List<Measure> = [
 ]
 
 fn Settings.measures(self) -> List<Measure> {
-  usual_measures + bands.made_by(@cuts).map(band => Measure.chance_of(band))
+  usual_measures
+    + @percentiles.map(percent => Measure.total_at(percent))
+    + bands.made_by(@cuts).map(band => Measure.chance_of(band))
 }
 
 pub data Finding { measure: Measure, estimate: Estimate }
@@ -88,7 +93,7 @@ pub fn sample(family: Family, chromosomes: Genome, settings: Settings) -> Sample
 
   surprise = surprise_for(family, chromosomes)
   measures = settings.measures()
-  var tally = Tally { bands: BandCounts.new(settings.cuts) }, trials = 0
+  var tally = Tally.new(chromosomes, settings), trials = 0
   loop {
     count = min(batch_size, settings.max_trials - trials)
     for shared in run_trials(family, chromosomes, settings, trials, count) {
@@ -146,7 +151,15 @@ type Tally {
   total_length: Moments = Moments.new(),
   segment_length: PerItem = PerItem.new(),
   has_any: Moments = Moments.new(),
+  totals: Ranking? = none,  // These take memory, so they're only kept for percentiles.
   bands: BandCounts = BandCounts.new([]),
+}
+
+fn Tally.new(chromosomes: Genome, settings: Settings) -> Tally {
+  Tally {
+    totals: if settings.percentiles.is_empty() { none } else { Ranking.new(chromosomes.total) },
+    bands: BandCounts.new(settings.cuts),
+  }
 }
 
 fn Tally.add(edit self, shared: Shared, chromosomes: Genome) {
@@ -157,6 +170,7 @@ fn Tally.add(edit self, shared: Shared, chromosomes: Genome) {
   @total_length.add(morgans)
   @segment_length.add(morgans, F64(shared.segments))
   @has_any.add(if shared.segments > 0 { 1.0 } else { 0.0 })
+  if edit @totals is some(totals) { totals.add(shared.length) }
   @bands.add(shared.length)
 }
 
@@ -164,7 +178,7 @@ fn Tally.add(edit self, shared: Shared, chromosomes: Genome) {
 // comes from those trials, which may not have come up yet, so its surprise is a cluster this large.
 const segments_in_cluster = 3.0
 
-fn Tally.estimate(self, measure: Measure, surprise: Surprise) -> Estimate {
+fn Tally.estimate(edit self, measure: Measure, surprise: Surprise) -> Estimate {
   match measure {
     :fraction => @fraction.mean(surprise.fraction)
     :fraction_spread => @fraction.standard_deviation(surprise.fraction)
@@ -174,6 +188,10 @@ fn Tally.estimate(self, measure: Measure, surprise: Surprise) -> Estimate {
     :total_length_spread => @total_length.standard_deviation(surprise.morgans)
     :segment_length => @segment_length.mean(surprise.morgans, surprise.count)
     :chance_of_any => @has_any.mean(surprise.count)
+    :total_at(percent) => {
+      edit totals = @totals else panic("the totals are kept if a percentile is asked for")
+      estimates.percentile(edit totals, percent, surprise.morgans)
+    }
     :chance_of(band) => estimates.chance(@bands.trials_in(band), @trials, surprise.count)
   }
 }
