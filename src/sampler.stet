@@ -70,6 +70,10 @@ pub fn Sample.is_within(self, limit: ErrorLimit) -> Bool {
   @findings.all(finding => finding.estimate.standard_error <= limit)
 }
 
+fn Sample.first_withheld(self, limit: ErrorLimit) -> Measure? {
+  @findings.first_where(finding => finding.estimate.value_within(limit) is none)?.measure
+}
+
 pub fn sample(family: Family, chromosomes: Genome, settings: Settings) -> Sample {
   // There's a finding for each measure.
   claim result.findings.size == settings.measures().size
@@ -93,7 +97,7 @@ pub fn sample(family: Family, chromosomes: Genome, settings: Settings) -> Sample
 
   surprise = surprise_for(family, chromosomes)
   measures = settings.measures()
-  var tally = Tally.new(chromosomes, settings), trials = 0
+  var tally = Tally.new(chromosomes, settings), trials = 0, unsettled = Measure.fraction
   loop {
     count = min(batch_size, settings.max_trials - trials)
     for shared in run_trials(family, chromosomes, settings, trials, count) {
@@ -101,10 +105,18 @@ pub fn sample(family: Family, chromosomes: Genome, settings: Settings) -> Sample
     }
 
     trials += count
+    is_last = trials == settings.max_trials
+
+    // There may be thousands of measures, and one that's above the limit is reason enough to go on.
+    if not is_last and tally.estimate(unsettled, surprise).standard_error > settings.max_error {
+      continue
+    }
+
     findings =
       measures.map(measure => Finding { measure, estimate: tally.estimate(measure, surprise) })
     so_far = Sample { trials, findings, min_segment: settings.min_segment }
-    if so_far.is_within(settings.max_error) or trials == settings.max_trials { return so_far }
+    if is_last { return so_far }
+    unsettled = so_far.first_withheld(settings.max_error) else return so_far
   }
 }
 
