@@ -139,11 +139,11 @@ const deviations_allowed_for = 4
 //
 // A surprise of 0 means that every trial has to have the same total.
 pub fn percentile(edit totals: Ranking, percent: Percentile, surprise: F64) -> Estimate {
-  rank = rank_of(percent, totals.size)
+  rank = rank_of(percent, totals.count())
   value = morgans_at(edit totals, rank)
   if surprise == 0.0 { return Estimate { value, standard_error: 0.0 } }
 
-  n = F64(totals.size)
+  n = F64(totals.count())
   share = F64(percent.units) / 1000.0
   deviation = (n * share * (1.0 - share)).sqrt()
   var standard_error = surprises_in_mean * surprise / n
@@ -160,5 +160,5 @@ pub fn percentile(edit totals: Ranking, percent: Percentile, surprise: F64) -> E
 // Beyond the trials that have run, a total could be anything that's possible.
 fn morgans_at(edit totals: Ranking, rank: Int) -> F64 {
   if rank < 1 { return 0.0 }
-  genome.to_morgans(if rank > totals.size { totals.most_possible } else { totals.at_rank(rank) })
+  genome.to_morgans(if rank > totals.count() { totals.most_possible } else { totals.at_rank(rank) })
 }
