@@ -108,20 +108,8 @@ pub fn compare(a: Pair, b: Pair, min_segment: Int) -> Shared {
     invariant segment.segments == min(segment.length, 1)
     invariant segment.double_length
       == doubles_before(a, b, start) - doubles_before(a, b, start - segment.length)
-    invariant if start < a.paternal.length() {
-      is_unbroken(a, b, start - segment.length, start)
-    } else {
-      segment.length == 0
-    }
-
-    invariant if has_copy_from(a, b) or has_copy_from(b, a) {
-      if start == a.paternal.length() and start >= min_segment {
-        found.segments == 1 and found.length == start
-      } else {
-        found.length == 0 and (start == a.paternal.length() or segment.length == start)
-      }
-    }
-
+    invariant is_unbroken(a, b, start - segment.length, start)
+    invariant if has_copy_from(a, b) or has_copy_from(b, a) { segment.length == start }
     invariant is_current(a.paternal, a_paternal, start), is_current(a.maternal, a_maternal, start)
     invariant is_current(b.paternal, b_paternal, start), is_current(b.maternal, b_maternal, start)
 
@@ -145,20 +133,9 @@ pub fn compare(a: Pair, b: Pair, min_segment: Int) -> Shared {
       segment.segments = 1
       segment.length += end - start
       if copies == 2 { segment.double_length += end - start }
-    }
-
-    if copies == 0 or end == a.paternal.length() {
-      spec to = if copies == 0 { start } else { end }
-      spec from = to - segment.length
-      spec is_long = segment.length >= min_segment
-      prove every place in from..to { counts(a, b, min_segment, place) == is_long } by {
-        finds_start(a, b, from, place)
-        finds_end(a, b, place, to)
-      }
-
-      proof count_segment(a, b, min_segment, from, to, is_long)
-      proof count_gap(a, b, min_segment, to, end)
-
+    } else {
+      proof count_segment(a, b, min_segment, start - segment.length, start, start)
+      proof count_gap(a, b, min_segment, start, end)
       if segment.length >= min_segment { found.add(segment) }
       segment = Shared {}
     }
@@ -170,6 +147,8 @@ pub fn compare(a: Pair, b: Pair, min_segment: Int) -> Shared {
     start = end
   }
 
+  proof count_segment(a, b, min_segment, start - segment.length, start, start)
+  if segment.length >= min_segment { found.add(segment) }
   found
 }
 

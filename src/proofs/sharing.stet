@@ -43,19 +43,25 @@ proof fn finds_end(a: Pair, b: Pair, place: Int, end: Int) {
   if place < end { finds_end(a, b, place + 1, end) }
 }
 
-// What the first part of a segment adds to each count, if all of its places count or none do.
-proof fn count_segment(a: Pair, b: Pair, min_segment: Int, start: Int, end: Int, is_long: Bool) {
-  require 0 <= start <= end, is_unbroken(a, b, start, end)
-  require every place in start..end { counts(a, b, min_segment, place) == is_long }
-  claim segments_before(a, b, min_segment, end)
-    == segments_before(a, b, min_segment, start) + Int(is_long and end > start)
-  claim length_before(a, b, min_segment, end)
-    == length_before(a, b, min_segment, start) + if is_long { end - start } else { 0 }
-  claim double_length_before(a, b, min_segment, end)
-    == double_length_before(a, b, min_segment, start)
-      + if is_long { doubles_before(a, b, end) - doubles_before(a, b, start) } else { 0 }
+// What the segment from `start` to `end` adds to each count, as far as `place`.
+proof fn count_segment(a: Pair, b: Pair, min_segment: Int, start: Int, place: Int, end: Int) {
+  require 0 <= start <= place <= end <= a.paternal.length(), is_unbroken(a, b, start, end)
+  require end == a.paternal.length() or copies_at(a, b, end) == 0
 
-  if end > start { count_segment(a, b, min_segment, start, end - 1, is_long) }
+  spec is_long = end - start >= min_segment
+  claim segments_before(a, b, min_segment, place)
+    == segments_before(a, b, min_segment, start) + Int(is_long and place > start)
+  claim length_before(a, b, min_segment, place)
+    == length_before(a, b, min_segment, start) + if is_long { place - start } else { 0 }
+  claim double_length_before(a, b, min_segment, place)
+    == double_length_before(a, b, min_segment, start)
+      + if is_long { doubles_before(a, b, place) - doubles_before(a, b, start) } else { 0 }
+
+  if place > start {
+    finds_start(a, b, start, place - 1)
+    finds_end(a, b, place - 1, end)
+    count_segment(a, b, min_segment, start, place - 1, end)
+  }
 }
 
 // A stretch on which nothing is shared adds nothing.
