@@ -357,9 +357,10 @@ fn misses_from(
   family = relatives(tree)
   chromosomes = genome.read(lengths)
   samples = List.filled_by(seeds, seed => sample(family, chromosomes, Settings { ..limits, seed }))
-  usual_measures.map(measure => samples.map(found => {
-    (value, error) = found.get(measure)
-    (value - answers[measure.row()]) / error
+  measures = limits.measures()
+  List.filled_by(measures.size, row => samples.map(found => {
+    (value, error) = found.get(measures[row])
+    (value - answers[row]) / error
   }))
 }
 
@@ -433,4 +434,97 @@ test "the errors are honest for two inbred lines, which rarely share, and then o
     + "x\ny\n"
     + half_cousins(1)
   expect_honest_errors(tree, "1 0.01", 300)
+}
+
+test "a percentile or a band has an error of 0 just for a parent and child, and is then right" (
+  picks: [(u8, u8); 5],
+  is_short_one_counted: Bool,
+) {
+  tree = close_family(picks)
+  asked = Settings {
+    ..settings(1.0, 100),
+    min_segment: if is_short_one_counted { 500_000_000 } else { 500_000_001 },
+    percentiles: [0.1, 50.0, 99.9],
+    cuts: [1, 2, 1_500_000_000],
+  }
+
+  certain = if is_short_one_counted {
+    [1.5, 1.5, 1.5, 0.0, 0.0, 0.0, 1.0]
+  } else {
+    [1.0, 1.0, 1.0, 0.0, 0.0, 1.0, 0.0]
+  }
+
+  for other in 0..5 {
+    found = sample(Family.of(tree, 5, other), genome.read("1 1\n2 0.5"), asked)
+    rows = found.findings[8..].map(finding => finding.estimate)
+    if tree.parents[5].has(other) {
+      expect rows.all(row => row.standard_error == 0.0) and rows.map(value_of) == certain
+    } else {
+      expect rows.all(row => row.standard_error > 0.0)
+      expect rows[3..].sum(value_of).is_near(1.0, 1e-12)
+    }
+  }
+}
+
+const grandparent = "a c ?\nb\nc b ?"
+
+// Totals that have ties at 0 and at whole chromosomes, gaps, and thin tails.
+table TotalsCase     | tree: Text         | lengths: Str | min_segment: Int | trials: TrialLimit {
+  mostly_nothing     | half_cousins(3)    | "1 1"        | 70_000_000       | 300
+  half_nothing       | half_cousins(1)    | "1 1"        | 120_000_000      | 200
+  whole_chromosomes  | Case.siblings.tree | "1 1\n2 0.5" | 500_000_000      | 100
+  rarely_long_enough | Case.siblings.tree | "1 3"        | 3_000_000_000    | 100
+  rarely_nothing     | half_cousins(0)    | "1 2"        | 0                | 100
+  all_or_nothing     | grandparent        | "1 0.01"     | 0                | 1000
+}
+
+test "with all three options, at most 2% of seeds miss any row's truth by three standard errors" {
+  set_time_limit(120s)
+  case = each(TotalsCase.all)
+  asked = Settings {
+    ..settings(1e-9, case.trials),
+    min_segment: case.min_segment,
+    percentiles: [0.1, 1.0, 5.0, 21.0, 50.0, 75.0, 95.0, 99.0, 99.9],
+    cuts: [5_000_000, 10_000_000],
+  }
+
+  // A long run stands in for the truth.
+  long = Settings { ..asked, seed: -1, max_trials: 100_000 }
+  long_run = sample(relatives(case.tree), genome.read(case.lengths), long)
+  answers = long_run.findings.map(finding => value_of(finding.estimate))
+  for row, by_seed in misses_from(answers, case.tree, case.lengths, asked, 400) {
+    expect by_seed.count(miss => not miss.abs() <= 3.0) <= 8
+
+    // A percentile misses by one, two or three errors no more often than on a bell curve.
+    if long_run.findings[row].measure is :total_at(_) {
+      for (errors, seeds) in [(1.0, 127), (2.0, 18), (3.0, 1)] {
+        expect by_seed.count(miss => not miss.abs() <= errors) <= seeds
+      }
+    }
+  }
+}
+
+test "where the totals are smooth, a percentile's error is overstated by less than twice" {
+  set_time_limit(120s)
+
+  // Half siblings are as likely to share any length as to leave it unshared.
+  asked = Settings { ..settings(1.0, 1000), percentiles: [50.0] }
+  squares = List.filled_by(200, seed => {
+    found = sample(half_siblings(), genome.read("1 1"), Settings { ..asked, seed })
+    (median, error) = found.get(:total_at(50.0))
+    ((median - 0.5) / error).powi(2)
+  })
+
+  expect 0.5 < (squares.sum() / 200.0).sqrt() < 1.0
+}
+
+test "looking after every batch doesn't settle a percentile on the wrong side of a gap" {
+  set_time_limit(120s)
+
+  // The chance of nothing is 1 - exp(-0.693) / 2, or 0.74996, so the truth is 0.693 and not 0.
+  asked = Settings { ..settings(0.05, 20_000), min_segment: 693_000_000, percentiles: [75.0] }
+  for seed in 0..100 {
+    found = sample(relatives(grandparent), genome.read("1 0.693"), Settings { ..asked, seed })
+    expect found.findings[8].estimate.value_within(0.05) != 0.0
+  }
 }
