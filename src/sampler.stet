@@ -49,6 +49,17 @@ const usual_measures: List<Measure> = [
 ]
 
 fn Settings.measures(self) -> List<Measure> {
+  // All eight usual measures come first, then each percentile, and then each band.
+  claim result.size == 8 + @percentiles.size + if @cuts.is_empty() { 0 } else { @cuts.size + 1 }
+  claim every measure: Measure {
+    measure is :total_at(_) | :chance_of(_) or result[..8].has(measure)
+  }
+
+  claim every index, percent in @percentiles { result[8 + index] == :total_at(percent) }
+  claim every index, band in bands.made_by(@cuts) {
+    result[8 + @percentiles.size + index] == :chance_of(band)
+  }
+
   usual_measures
     + @percentiles.map(percent => Measure.total_at(percent))
     + bands.made_by(@cuts).map(band => Measure.chance_of(band))
