@@ -29,6 +29,18 @@ if taskset -c 0 true 2> /dev/null; then
   taskset -c 0 "$PROGRAM" siblings genome ann bo --seed 9 --max-error 0.05 | diff out -
 fi
 
+# A million trials with every percentile and 5,000 cuts, which also don't depend on the cores.
+printf '1 1\n2 0.5\n' > small
+set -- siblings small ann bo --seed 9 --max-error 0.0005 --min-segment 0.07 \
+  --percentiles "$(seq 999 | sed 's/$/e-1/' | paste -sd, -)" \
+  --bands "$(seq 3 3 15000 | sed 's/$/e-4/' | paste -sd, -)"
+expect_exit 3 "$@"
+expect_text out 'from 1,000,000 trials, counting segments of at least 0.07 morgans'
+[ "$(grep -c '^Total at percentile' out) $(grep -c '^Chance of a total' out)" = '999 5001' ]
+if taskset -c 0 true 2> /dev/null; then
+  taskset -c 0 "$PROGRAM" "$@" 2> err | diff out -
+fi
+
 # A line of 100,000 generations, and then the same line closed into a loop.
 awk 'BEGIN { for (i = 1; i < 100000; i++) print "p" i, "p" i + 1, "?" }' > line
 echo '1 0.01' > short
