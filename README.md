@@ -28,7 +28,7 @@ Name more than two relatives to get a table for each pair.
   the child's parents are related.
 - A standard error of 0 means that the value is exact, and is written to nine decimal places at most.
   A parent and child share every chromosome throughout, so only their fraction and its standard
-  deviation can be uncertain.
+  deviation can be uncertain. With `--min-segment`, a shorter chromosome drops out.
 - `--max-error` is in each estimate's own unit. Trials run in batches of 1,000, until every standard
   error is within that limit or `--max-trials` have run (1,000,000 by default, and at least 100). An
   estimate whose error is still above the limit is shown as `withheld`. To see that, add
@@ -36,6 +36,66 @@ Name more than two relatives to get a table for each pair.
 
 The exit code is 0 if every estimate is shown, 1 if an input is refused, 2 for a wrong command line
 or a file that can't be read, 3 if an estimate is withheld, and 101 if the report can't be written.
+
+## Comparing with a DNA test
+These three options work alone or together, and never change what's inherited in a seed's trials. Their
+lengths are in morgans, so divide a test's centimorgans by 100.
+
+- `--min-segment 0.07` leaves every shorter segment out of every row, as a test does. A segment is
+  judged by its whole length, and the fraction is still out of the whole genome. A trial's **total**
+  adds up the segments that count.
+- `--percentiles 5,50,95` adds a row for each number: the smallest of the trials' totals that at least
+  that percentage of them don't exceed, including those that share nothing. The numbers have to rise,
+  and be from 0.1 to 99.9 in whole tenths. One that's near either end needs many trials.
+- `--bands 0.8,1` cuts the totals at these lengths, and adds a row for the chance of each band. A total
+  that's exactly on a cut is in the higher band. The lengths have to rise, and be above 0.
+
+A least segment that's longer than every chromosome, or a cut above the genome's length, is refused.
+
+Say that a test ignores segments under 0.07 morgans, and finds a total of about 0.9. Are the two second
+cousins, like Eve and Finn, or third cousins, like Gus and Iris? Put a band around the total:
+
+    $ tmp/main examples/family.txt examples/human.txt eve finn --seed 1 --max-error 0.02 \
+        --min-segment 0.07 --percentiles 5,50,95 --bands 0.8,1
+    eve and finn, from 26,000 trials, counting segments of at least 0.07 morgans
+                                     estimate  standard error
+    Fraction of DNA shared           0.028717  0.000072
+      standard deviation             0.011534  0.000054
+    Number of shared segments        9.254     0.020
+      standard deviation             3.221     0.015
+    Their total length (morgans)     2.0360    0.0051
+      standard deviation             0.8178    0.0038
+    Their mean length (morgans)      0.22001   0.00030
+    Chance of sharing any DNA        0.99985   0.00012
+    Total at percentile 5            0.8123    0.0090
+    Total at percentile 50           1.9688    0.0072
+    Total at percentile 95           3.503     0.013
+    Chance of a total below 0.8      0.0478    0.0013
+    Chance of a total from 0.8 to 1  0.0425    0.0013
+    Chance of a total of 1 or more   0.9097    0.0018
+
+    $ tmp/main examples/family.txt examples/human.txt gus iris --seed 1 --max-error 0.02 \
+        --min-segment 0.07 --percentiles 5,50,95 --bands 0.8,1
+    gus and iris, from 9,000 trials, counting segments of at least 0.07 morgans
+                                     estimate  standard error
+    Fraction of DNA shared           0.006865  0.000056
+      standard deviation             0.005341  0.000052
+    Number of shared segments        2.628     0.019
+      standard deviation             1.790     0.016
+    Their total length (morgans)     0.4867    0.0040
+      standard deviation             0.3787    0.0037
+    Their mean length (morgans)      0.18523   0.00074
+    Chance of sharing any DNA        0.9052    0.0031
+    Total at percentile 5            0.00000   0.00095
+    Total at percentile 50           0.4186    0.0053
+    Total at percentile 95           1.218     0.016
+    Chance of a total below 0.8      0.8169    0.0041
+    Chance of a total from 0.8 to 1  0.0814    0.0029
+    Chance of a total of 1 or more   0.1017    0.0032
+
+The total fits either relationship, since 0.9 is between percentiles 5 and 95 for both. But about 8% of
+third cousins have a total from 0.8 to 1, and about 4% of second cousins do. So if the two were equally
+likely before the test, the odds are now about 2 to 1 on third cousins.
 
 ## The files
 Both are UTF-8 text, with spaces or tabs between words. A word that begins with `#` starts a comment,

@@ -10,3 +10,5 @@ cleo    carl    ann
 dan     bob     ?       # Cleo's first cousin
 eve     ?       cleo
 finn    dan     ?       # Eve's second cousin
+gus     ?       eve
+iris    finn    ?       # Gus's third cousin

@@ -671,6 +671,25 @@ test "percentiles that are malformed, out of range or out of order are a wrong c
   expect_wrong_value("--percentiles", value)
 }
 
+const example_tree: [u8] = embed "../examples/family.txt"
+const example_chromosomes: [u8] = embed "../examples/human.txt"
+
+test "README.md's example weighs a total of 0.9 between second and third cousins" with scenarios {
+  (names, values) = each(
+    ("eve finn", [0.8123, 1.9688, 3.503, 0.0478, 0.0425, 0.9097]),
+    ("gus iris", [0.0, 0.4186, 1.218, 0.8169, 0.0814, 0.1017]),
+  )
+
+  set_time_limit(120s)
+  with_tool(() => {
+    write_file("tree", example_tree)
+    write_file("lengths", example_chromosomes)
+    options = "--min-segment 0.07 --percentiles 5,50,95 --bands 0.8,1"
+    run = run_command("tree lengths {names} --seed 1 --max-error 0.02 {options}")
+    expect run.exit_code == 0 and rows_of(run.stdout)[8..].filter_map(row => row.value) == values
+  })
+}
+
 test "a wrong command line is refused" with scenarios {
   arguments = each(
     "ann --seed 1 --max-error 1",
