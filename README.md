@@ -129,15 +129,19 @@ These are proved, for every call that returns:
 - A child's copy changes between the parent's two at exactly the switches that were drawn. How often
   they fall, and that it's as likely to start on either, are only tested.
 - For two people's copies of a chromosome, the number of segments and the lengths shared are exactly
-  those that comparing every single place would give. Picking out the two relatives' copies, and
-  adding up the chromosomes, are only tested.
-- In every trial, a parent and child share one segment for each chromosome, and the genome's whole
-  length, however else they're related. That their six rows then have an error of 0 is only tested.
-- Each of the eight estimates has a row in the table. Its cell has the rounded value if its standard
-  error is within `--max-error`, and otherwise says `withheld`. The rounding, the labels' words, and
-  laying out and printing the table are only tested.
+  those that comparing every single place would give, where a place counts just if its whole segment
+  is at least as long as the least segment. Picking out the two relatives' copies, passing the least
+  segment on to each trial, and adding up the chromosomes are only tested.
+- In every trial, a parent and child share just the chromosomes that are long enough to count, each as
+  one whole segment, however else they're related. Which rows then have an error of 0 is only tested.
+- A total is counted in exactly one band: the one that it's in, or the higher if it's on a cut. That
+  every trial's total is counted, and turning the counts into chances, are only tested.
+- The table has a row for each of the eight usual estimates, then for each percentile, and then for
+  each band. Its cell has the rounded value if its standard error is within `--max-error`, and
+  otherwise says `withheld`. Reading the percentiles and cuts from the command line, the rounding, the
+  labels' words, and laying out and printing the table are only tested.
 - Sampling never asks for more trials than `--max-trials`. It only ends sooner after a whole batch, and
-  with none of the eight to withhold. That it ends after the first such batch is only tested.
+  with no row to withhold. That it ends after the first such batch is only tested.
 - Unless an input is refused, the exit code is 3 if any pair's table withholds an estimate, and
   otherwise 0. That every pair gets a report is only tested.
 - No warning comes with a refusal, or after a pair has been compared. Which warnings a file gets, and
@@ -151,20 +155,26 @@ The rest is only tested:
 - The gene drop as a whole, against the textbook's values for well-known relatives, and against an
   exact model on generated trees, including inbred ones.
 - That a seed gives the same output again, on one core or several, and that no trial is run twice.
+- That reports without the three options for a DNA test are as they were before those were added, and
+  that the options don't change what's inherited.
+- That a percentile is the total that its definition gives, on generated totals.
 - That a parent who's named is never taken as unknown, wherever a `#` is on the line.
 - That control characters in names are made harmless, in reports, refusals and warnings.
 - The size of the floor under each estimate's standard error, which NOTES.md gives, and that it allows
   for whatever one switch can change in a small generated tree.
 - That a standard error is 0 just where the value is certain, and that the value is then right, on
   small generated trees.
-- That the standard errors are honest, by comparing all eight estimates with the true values:
-  - Over 300 seeds, each misses by as much as its error says. This covers half siblings, full
-    siblings, double first cousins and an inbred uncle, on one to three chromosomes.
+- That the standard errors are honest, by comparing the estimates with the true values:
+  - Over 300 seeds, each of the eight misses by as much as its error says. This covers half siblings,
+    full siblings, double first cousins and an inbred uncle, on one to three chromosomes.
   - Where an outcome is rare, each misses by more than three errors for at most 2% of 400 seeds. This
     covers seven cases, from half siblings to half fifth cousins, at 100 to 1,000 trials, and two with
     long inbred lines, where a run that's 1,000 times as long stands in for the exact answer.
+  - With the three options, that 2% holds for every row, and a percentile misses by one, two or three
+    errors no more often than on a bell curve. This covers percentiles from 0.1 to 99.9 in six cases
+    with ties, gaps and thin tails, where a run of 100,000 trials stands in for the exact answer.
 
-**Where the check of the errors stops.** It has no chromosome over 1.2 morgans, no more than three
+**Where the check of the errors stops.** It has no chromosome over 3 morgans, no more than three
 chromosomes and no run of over 9,000 trials, so it doesn't cover a whole human genome. For a rare
 outcome it only looks for errors that are too small, and the floor often makes them too large. It also
 leaves out rare outcomes in runs that the error limit ends early. A bell curve would miss by three
