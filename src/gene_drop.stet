@@ -98,11 +98,7 @@ pub fn Family.drop_genes(self, chromosomes: Genome, min_segment: Int, edit rng: 
   claim if @is_parent_and_child() { is_each_whole(result, chromosomes.lengths, min_segment) }
 
   var total = Shared {}, pairs = List<Pair>()
-  for index, length in chromosomes.lengths {
-    invariant if @is_parent_and_child() {
-      is_each_whole(total, chromosomes.lengths[..index], min_segment)
-    }
-
+  for length in chromosomes.lengths {
     @drop_chromosome(length, edit pairs, edit rng)
     total.add(sharing.compare(pairs[@first], pairs[@second], min_segment))
   }

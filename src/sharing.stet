@@ -109,9 +109,11 @@ pub fn compare(a: Pair, b: Pair, min_segment: Int) -> Shared {
     invariant segment.double_length
       == doubles_before(a, b, start) - doubles_before(a, b, start - segment.length)
     invariant is_unbroken(a, b, start - segment.length, start)
-    invariant if has_copy_from(a, b) or has_copy_from(b, a) { segment.length == start }
     invariant is_current(a.paternal, a_paternal, start), is_current(a.maternal, a_maternal, start)
     invariant is_current(b.paternal, b_paternal, start), is_current(b.maternal, b_maternal, start)
+
+    // Between a parent and child, the first segment never ends.
+    invariant if has_copy_from(a, b) or has_copy_from(b, a) { segment.length == start }
 
     a1 = a.paternal.pieces[a_paternal]
     a2 = a.maternal.pieces[a_maternal]
