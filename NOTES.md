@@ -39,7 +39,7 @@ None.
   give an error of 0. This overstates the error for very distant relatives, or for a chromosome of
   hundreds of morgans, until enough trials have run.
 - A band's error is worked out as for the chance of sharing any DNA, floor included, even if no total
-  could fall in that band.
+  could fall in that band. Each row is rounded by itself, so the bands may not add up to exactly 1.
 - A percentile's error comes from the totals that are ranked near it. With n trials, and p as a share
   of 1, let T(r) be the r-th smallest total. The estimate is T(k), where k = ceil(np). The number of
   trials below the true percentile varies by s = sqrt(np(1 - p)). For each z of 1, 2, 3 and 4, let
@@ -54,6 +54,7 @@ None.
   percentiles and the bands. It's the fraction and its standard deviation too, unless the child's
   parents are related. Such a value is written to nine decimal places at most, without trailing zeros,
   and so is a number in a label or in the table's first line.
+- Percentiles need every trial's total, which takes about 16 MB for each million trials.
 - The options never change what's inherited in a seed's trials, though they can change how many run.
 - Unrelated people get one line that says so, and no trials.
 - The mean length is that of all the trials' segments together. Until a segment is seen, its error is
