@@ -19,10 +19,14 @@ None.
 9. A segment counts whole or not at all, and counts exactly when it's at least as long as I asked.
 10. Every trial falls in exactly one band.
 11. Without `--min-segment`, `--percentiles` and `--bands`, every report is as it was before them.
+12. A length means the same in either unit: 7 cM counts just the segments that 0.07 morgans counts, and a
+    cut at 80 cM parts the totals just as one at 0.8 morgans does.
+13. Without `--centimorgans`, every report is as it was before that switch.
 
 ## Other rules
 - The error limit is absolute, in each estimate's own unit. The count of segments is then usually the
-  last to settle, and the fraction shared the first.
+  last to settle, and the fraction shared the first. With `--centimorgans`, a length's error is held to
+  the limit in centimorgans, as it's shown, so the lengths are usually the last.
 - A segment doesn't end where its source changes, if the sharing goes on, as in a DNA test. So a
   parent and child share one segment for each chromosome that's at least as long as `--min-segment`.
 - The fraction shared is the share of both copies, so a parent and child who aren't otherwise related
@@ -53,7 +57,8 @@ None.
   segments, their total length, the standard deviations of those two, the mean length, the chance, the
   percentiles and the bands. It's the fraction and its standard deviation too, unless the child's
   parents are related. Such a value is written to nine decimal places at most, without trailing zeros,
-  and so is a number in a label or in the table's first line.
+  and so is a number in a label or in the table's first line. It has 15 digits at most, so from a
+  million centimorgans up there are fewer places. That can only round a mean length.
 - Percentiles need every trial's total, which takes about 16 MB for each million trials.
 - The options never change what's inherited in a seed's trials, though they can change how many run.
 - Unrelated people get one line that says so, and no trials.
@@ -72,8 +77,12 @@ None.
 - Lengths are rounded to a billionth of a morgan, and only the least segment can then be 0. A negative
   one is refused however small it is. The chromosomes may add up to a million morgans, which keeps
   every place exact, and refuses lengths that were given in base pairs.
+- A length in centimorgans is read as the same digits would be in morgans, with the point two places to
+  the left, so even one that's halfway between two billionths rounds the same way. Cuts have to rise and
+  be above 0 once they're rounded, or the exit code is 2.
 - A least segment or a cut that's too long for the genome gets exit code 1, however large it is. That's
-  checked after the files and the names, and the least segment is checked first.
+  checked after the files and the names, and the least segment is checked first. The message names the
+  option. Only without `--centimorgans` does it go on to say to divide by 100 or to use that switch.
 - A chromosome file that's probably a mistake is used, with a warning on standard error: first for a
   length, as rounded, of more than 20 morgans, and then for the name X, Y, chrX or chrY in any case.
   Each warning is one line, gives the file and the first line that calls for it, and comes once at
