@@ -20,6 +20,11 @@ pub fn Estimate.value_within(self, limit: ErrorLimit) -> F64? {
   if @standard_error <= limit { @value } else { none }
 }
 
+// The same estimate in another unit.
+pub fn Estimate.times(self, factor: F64) -> Estimate {
+  Estimate { value: @value * factor, standard_error: @standard_error * factor }
+}
+
 // The mean of some values, and the sums of the powers of their distances from it.
 pub type Moments {
   count: F64 = 0.0,

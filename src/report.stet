@@ -2,21 +2,22 @@
 import unicode
 import ./estimates { ErrorLimit, Estimate }
 import ./genome
+import ./lengths { LengthUnit }
 import ./sampler { Measure, Sample }
 
-fn label(measure: Measure) -> Text {
+fn label(measure: Measure, unit: LengthUnit) -> Text {
   match measure {
     :fraction => "Fraction of DNA shared"
     :segments => "Number of shared segments"
-    :total_length => "Their total length (morgans)"
-    :segment_length => "Their mean length (morgans)"
+    :total_length => "Their total length ({unit.symbol})"
+    :segment_length => "Their mean length ({unit.symbol})"
     :chance_of_any => "Chance of sharing any DNA"
     :fraction_spread | :segments_spread | :total_length_spread => "  standard deviation"
     :total_at(percent) => "Total at percentile {percent.text().without_trailing_zeros()}"
-    :chance_of(:below(high)) => "Chance of a total below {length_text(high)}"
+    :chance_of(:below(high)) => "Chance of a total below {length_text(high, unit)}"
     :chance_of(:between(low, high)) =>
-      "Chance of a total from {length_text(low)} to {length_text(high)}"
-    :chance_of(:at_least(low)) => "Chance of a total of {length_text(low)} or more"
+      "Chance of a total from {length_text(low, unit)} to {length_text(high, unit)}"
+    :chance_of(:at_least(low)) => "Chance of a total of {length_text(low, unit)} or more"
   }
 }
 
@@ -31,7 +32,7 @@ pub fn findings(first: Str, second: Str, sample: Sample, limit: ErrorLimit) -> T
       and cells.size == sample.findings.size + 1
       and every index, finding in sample.findings {
         cells[index + 1].size == 3
-          and cells[index + 1][0] == label(finding.measure)
+          and cells[index + 1][0] == label(finding.measure, sample.unit)
           and cells[index + 1][1] == value_text(finding.estimate, limit)
           and cells[index + 1][2] == error_text(finding.estimate.standard_error, limit)
       }
@@ -40,7 +41,7 @@ pub fn findings(first: Str, second: Str, sample: Sample, limit: ErrorLimit) -> T
   var rows: List<List<Text>> = [["", "estimate", "standard error"]]
   for finding in sample.findings {
     rows.push([
-      label(finding.measure),
+      label(finding.measure, sample.unit),
       value_text(finding.estimate, limit),
       error_text(finding.estimate.standard_error, limit),
     ])
@@ -52,12 +53,20 @@ pub fn findings(first: Str, second: Str, sample: Sample, limit: ErrorLimit) -> T
 fn heading(first: Str, second: Str, sample: Sample) -> Text {
   start = "{first} and {second}, from {sample.trials.with_commas()} trials"
   if sample.min_segment == 0 { return start }
-  "{start}, counting segments of at least {length_text(sample.min_segment)} morgans"
+  least = length_text(sample.min_segment, sample.unit)
+  "{start}, counting segments of at least {least} {sample.unit.symbol}"
 }
 
-fn length_text(length: Int) -> Text { exact_text(genome.to_morgans(length)) }
+fn length_text(length: Int, unit: LengthUnit) -> Text {
+  exact_text(genome.to_morgans(length) * unit.per_morgan)
+}
 
-fn exact_text(value: F64) -> Text { value.round_to(9).without_exponent() }
+// Only an F64's first 15 digits can be trusted. That leaves fewer than nine places for the longest
+// lengths in centimorgans, but always the seven that a billionth of a morgan needs.
+fn exact_text(value: F64) -> Text {
+  places = if value < 1e6 { 9 } else if value < 1e7 { 8 } else { 7 }
+  value.round_to(places).without_exponent()
+}
 
 fn value_text(estimate: Estimate, limit: ErrorLimit) -> Text {
   claim if not estimate.standard_error <= limit { result == "withheld" }

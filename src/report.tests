@@ -61,5 +61,49 @@ test "a withheld estimate shows its error, but not its value" {
 
 test "a length is written exactly, with no exponent or trailing zeros" (length: genome.Length) {
   digits = "{length / 1_000_000_000}.{(length % 1_000_000_000).zero_pad(9)}"
-  expect length_text(length) == digits.without_trailing_zeros()
+  expect length_text(length, :morgans) == digits.without_trailing_zeros()
+}
+
+fn centimorgan_digits(length: Int) -> Text {
+  "{length / 10_000_000}.{(length % 10_000_000).zero_pad(7)}".without_trailing_zeros()
+}
+
+test "a length in centimorgans is written exactly too" (length: genome.Length) {
+  expect length_text(length, :centimorgans) == centimorgan_digits(length)
+}
+
+test "no stray digit shows in a length that needs all 15, or nearly" {
+  top = each(10_000_000_000_000, 90_000_000_000_000, 100_000_000_000_000, 1_000_000_000_000_000)
+  for length in top - 500..=top {
+    expect length_text(length, :centimorgans) == centimorgan_digits(length)
+    expect length_text(length, :morgans).to_float() == genome.to_morgans(length)
+  }
+}
+
+test "a report in centimorgans says so, and has its cuts and least segment in them" {
+  measures: List<Measure> = [
+    :total_length,
+    :segment_length,
+    :chance_of(:below(570_000_000)),
+    :chance_of(:between(570_000_000, 1_000_000_001)),
+    :chance_of(:at_least(1_000_000_001)),
+  ]
+
+  sample = Sample {
+    trials: 2000,
+    findings: measures.map(measure => sampler.Finding { measure, estimate: estimate(1.0, 0.0) }),
+    min_segment: 70_000_000,
+    unit: :centimorgans,
+  }
+
+  expect findings("ann", "bo", sample, 0.01) == """
+    ann and bo, from 2,000 trials, counting segments of at least 7 cM
+                                              estimate  standard error
+    Their total length (cM)                   1         0
+    Their mean length (cM)                    1         0
+    Chance of a total below 57                1         0
+    Chance of a total from 57 to 100.0000001  1         0
+    Chance of a total of 100.0000001 or more  1         0
+
+    """
 }

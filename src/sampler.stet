@@ -5,6 +5,7 @@ import ./bands { Band, BandCounts, Cuts }
 import ./estimates { ErrorLimit, Estimate, Moments, PerItem, Percentile }
 import ./gene_drop { Family }
 import ./genome { Genome }
+import ./lengths { LengthUnit }
 import ./ranking { Ranking }
 import ./sharing { Shared }
 
@@ -21,6 +22,7 @@ pub data Settings {
   min_segment: Int = 0,  // A shorter segment doesn't count.
   percentiles: List<Percentile> = [],
   cuts: Cuts = [],
+  unit: LengthUnit = :morgans,  // Lengths are estimated in this, and so held to `max_error` in it.
 }
 
 // What's estimated. A spread is a standard deviation from one trial to the next.
@@ -66,7 +68,13 @@ fn Settings.measures(self) -> List<Measure> {
 }
 
 pub data Finding { measure: Measure, estimate: Estimate }
-pub data Sample { trials: Int, findings: List<Finding>, min_segment: Int = 0 }
+
+pub data Sample {
+  trials: Int,
+  findings: List<Finding>,
+  min_segment: Int = 0,
+  unit: LengthUnit = :morgans,
+}
 
 // Whether every estimate's value is given out. Claims use this and not `is_within`, so that a slip
 // there can't change them too.
@@ -102,9 +110,10 @@ pub fn sample(family: Family, chromosomes: Genome, settings: Settings) -> Sample
       and first + count == min(first + batch_size, settings.max_trials)
   }
 
-  // The number of trials and the least segment that are reported are those that were used.
+  // The number of trials, the least segment and the unit that are reported are those that were
+  // used.
   claim last run_trials(_, _, _, first, count) returned _ and result.trials == first + count
-  claim result.min_segment == settings.min_segment
+  claim result.min_segment == settings.min_segment and result.unit == settings.unit
 
   surprise = surprise_for(family, chromosomes)
   measures = settings.measures()
@@ -125,7 +134,7 @@ pub fn sample(family: Family, chromosomes: Genome, settings: Settings) -> Sample
 
     findings =
       measures.map(measure => Finding { measure, estimate: tally.estimate(measure, surprise) })
-    so_far = Sample { trials, findings, min_segment: settings.min_segment }
+    so_far = Sample { trials, findings, min_segment: settings.min_segment, unit: settings.unit }
     if is_last { return so_far }
     unsettled = so_far.first_withheld(settings.max_error) else return so_far
   }
@@ -176,12 +185,14 @@ type Tally {
   has_any: Moments = Moments.new(),
   totals: Ranking? = none,  // These take memory, so they're only kept for percentiles.
   bands: BandCounts = BandCounts.new([]),
+  unit: LengthUnit = :morgans,  // This is for the estimates. Trials are always added up in morgans.
 }
 
 fn Tally.new(chromosomes: Genome, settings: Settings) -> Tally {
   Tally {
     totals: if settings.percentiles.is_empty() { none } else { Ranking.new(chromosomes.total) },
     bands: BandCounts.new(settings.cuts),
+    unit: settings.unit,
   }
 }
 
@@ -202,18 +213,19 @@ fn Tally.add(edit self, shared: Shared, chromosomes: Genome) {
 const segments_in_cluster = 3.0
 
 fn Tally.estimate(edit self, measure: Measure, surprise: Surprise) -> Estimate {
+  per_morgan = @unit.per_morgan
   match measure {
     :fraction => @fraction.mean(surprise.fraction)
     :fraction_spread => @fraction.standard_deviation(surprise.fraction)
     :segments => @segments.mean(surprise.count)
     :segments_spread => @segments.standard_deviation(segments_in_cluster * surprise.count)
-    :total_length => @total_length.mean(surprise.morgans)
-    :total_length_spread => @total_length.standard_deviation(surprise.morgans)
-    :segment_length => @segment_length.mean(surprise.morgans, surprise.count)
+    :total_length => @total_length.mean(surprise.morgans).times(per_morgan)
+    :total_length_spread => @total_length.standard_deviation(surprise.morgans).times(per_morgan)
+    :segment_length => @segment_length.mean(surprise.morgans, surprise.count).times(per_morgan)
     :chance_of_any => @has_any.mean(surprise.count)
     :total_at(percent) => {
       edit totals = @totals else panic("the totals are kept if a percentile is asked for")
-      estimates.percentile(edit totals, percent, surprise.morgans)
+      estimates.percentile(edit totals, percent, surprise.morgans).times(per_morgan)
     }
     :chance_of(band) => estimates.chance(@bands.trials_in(band), @trials, surprise.count)
   }

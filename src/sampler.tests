@@ -528,3 +528,35 @@ test "looking after every batch doesn't settle a percentile on the wrong side of
     expect found.findings[8].estimate.value_within(0.05) != 0.0
   }
 }
+
+test "in centimorgans, the lengths and their errors are 100 times as large, and nothing else is" (
+  picks: [(u8, u8); 5],
+  seed: Int,
+) {
+  family = Family.of(close_family(picks), 5, 4)
+  chromosomes = genome.read("1 1\n2 0.5")
+  asked = Settings {
+    ..settings(1.0, 100, seed),
+    min_segment: 70_000_000,
+    percentiles: [5.0, 50.0],
+    cuts: [800_000_000, 1_000_000_000],
+  }
+
+  in_morgans = sample(family, chromosomes, asked)
+  in_centimorgans = sample(family, chromosomes, Settings { ..asked, unit: :centimorgans })
+  factors = [1.0, 1.0, 1.0, 1.0, 100.0, 100.0, 100.0, 1.0, 100.0, 100.0, 1.0, 1.0, 1.0]
+  for row, measure in asked.measures() {
+    (value, error) = in_morgans.get(measure)
+    expect in_centimorgans.get(measure) == (factors[row] * value, factors[row] * error)
+  }
+}
+
+test "in centimorgans, sampling goes on until the lengths' errors are within the limit in that unit" {
+  // The total's error is about 31 cM divided by the root of the number of trials.
+  chromosomes = genome.read("1 1")
+  asked = Settings { ..settings(0.62, 9000), unit: :centimorgans }
+  found = sample(half_siblings(), chromosomes, asked)
+  expect found.trials == 3000 and found.is_within(0.62)
+  expect not sample(half_siblings(), chromosomes, Settings { ..asked, max_trials: 2000 })
+    .is_within(0.62)
+}
