@@ -1,6 +1,46 @@
 // The units in which lengths are given on the command line and shown in a report.
+import ./genome
 
 pub table LengthUnit | symbol: Str | per_morgan: F64 {
   morgans            | "morgans"   | 1.0
   centimorgans       | "cM"        | 100.0
+}
+
+// A length as it was written, before its unit is known. It may be too long for any genome.
+pub type GivenLength { written: Text, pub readonly number: F64, hundredth: F64 }
+
+pub GivenLength is Shown {
+  fn text(self) -> Text { @written }
+}
+
+pub GivenLength is FromText {
+  misfit = "has to be a number, such as 0.5 or 1e-8"
+
+  fn read(text: Str) -> GivenLength? {
+    number = try text.to_float()
+    GivenLength { written: text, number, hundredth: try with_point_moved_left(text).to_float() }
+  }
+}
+
+pub fn GivenLength.to_morgans(self, unit: LengthUnit) -> F64 {
+  match unit {
+    :morgans => @number
+    :centimorgans => @hundredth
+  }
+}
+
+// Rounds to the nearest billionth of a morgan. Returns none if that's far too long for any genome.
+pub fn GivenLength.rounded(self, unit: LengthUnit) -> Int? { genome.to_units(@to_morgans(unit)) }
+
+const signs = ascii_set("+-")
+const digits = ascii_set("0123456789")
+
+// Divides a written number by 100. Dividing its F64 would round a second time, and a length that's
+// halfway between two billionths could then go up in one unit and down in the other.
+fn with_point_moved_left(number: Str) -> Text {
+  start = number.skip(0, signs)
+  point = number.skip(start, digits)
+  whole = "00{number[start..point]}"
+  rest = number[point..].trim_prefix(".")
+  "{number[..start]}{whole[..whole.size - 2]}.{whole[whole.size - 2..]}{rest}"
 }
