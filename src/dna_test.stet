@@ -2,9 +2,10 @@
 import ./bands { Cuts }
 import ./estimates { Percentage, Percentile }
 import ./genome { Genome, Length }
+import ./lengths { GivenLength, LengthUnit }
 
-// A length as it was given. It may be too long for any genome.
-pub type Morgans = F64 where it >= 0.0, "can't be negative"
+// The value of --min-segment.
+pub type GivenMinSegment = GivenLength where it.number >= 0.0, "can't be negative"
 
 // The value of --percentiles.
 pub type GivenPercentiles { pub readonly rising: List<Percentile> }
@@ -29,26 +30,36 @@ pub GivenPercentiles is FromText {
 }
 
 // The value of --bands.
-pub type GivenCuts { lengths: List<F64> }
+pub type GivenCuts { lengths: List<GivenLength> }
+
+pub const cuts_misfit: Literal =
+  "needs lengths above 0 that rise, with commas between them, such as 0.4,0.5"
 
 pub GivenCuts is Shown {
-  fn text(self) -> Text { @lengths.map(morgans => "{morgans}").join(",") }
+  fn text(self) -> Text { @lengths.map(length => length.text()).join(",") }
 }
 
 pub GivenCuts is FromText {
-  misfit = "needs lengths above 0 that rise, with commas between them, such as 0.4,0.5"
+  misfit = cuts_misfit
 
   fn read(text: Str) -> GivenCuts? {
-    var lengths = List<F64>(), previous = 0.0
-    for word in text.split(',') {
-      morgans = try word.to_float()
-      if not rises_once_rounded(previous, morgans) { return none }
-      lengths.push(morgans)
-      previous = morgans
-    }
+    var lengths = List<GivenLength>()
+    for word in text.split(',') { lengths.push(try GivenLength.read(word)) }
 
     GivenCuts { lengths }
   }
+}
+
+// Whether the cuts rise from 0 once they're rounded, which depends on their unit.
+pub fn GivenCuts.rise_in(self, unit: LengthUnit) -> Bool {
+  var previous = 0.0
+  for length in @lengths {
+    morgans = length.to_morgans(unit)
+    if not rises_once_rounded(previous, morgans) { return false }
+    previous = morgans
+  }
+
+  true
 }
 
 fn rises_once_rounded(low: F64, high: F64) -> Bool {
@@ -57,30 +68,33 @@ fn rises_once_rounded(low: F64, high: F64) -> Bool {
 
 pub type Problem = segment_too_long | cut_too_long
 
-pub Problem is Shown {
-  fn text(self) -> Text {
-    mistake = match self {
-      :segment_too_long => "--min-segment is longer than every chromosome"
-      :cut_too_long => "--bands has a cut above the whole genome's length"
-    }
+// What to tell someone whose lengths were read in this unit.
+pub fn Problem.message(self, unit: LengthUnit) -> Text {
+  mistake = match self {
+    :segment_too_long => "--min-segment is longer than every chromosome"
+    :cut_too_long => "--bands has a cut above the whole genome's length"
+  }
 
-    "{mistake}. Lengths are in morgans, so centimorgans must be divided by 100"
+  match unit {
+    :morgans => "{mistake}. Lengths are in morgans, so centimorgans must be divided by 100, "
+      + "unless you add --centimorgans"
+    :centimorgans => mistake
   }
 }
 
 // Rounds the least segment, which has to fit on some chromosome.
-pub fn min_segment_for(morgans: Morgans, chromosomes: Genome) -> Int {
-  if genome.to_units(morgans) is some(length) and length <= chromosomes.longest() { return length }
+pub fn min_segment_for(given: GivenMinSegment, unit: LengthUnit, chromosomes: Genome) -> Int {
+  if given.rounded(unit) is some(length) and length <= chromosomes.longest() { return length }
   fail Problem.segment_too_long
 }
 
-// Rounds the cuts, none of which may be above the genome's length.
-pub fn cuts_for(given: GivenCuts?, chromosomes: Genome) -> Cuts {
+// Rounds the cuts, which have to rise in this unit. None may be above the genome's length.
+pub fn cuts_for(given: GivenCuts?, unit: LengthUnit, chromosomes: Genome) -> Cuts {
   cuts = given else return []
-  cuts.lengths.map(morgans => cut_for(morgans, chromosomes))
+  cuts.lengths.map(length => cut_for(length, unit, chromosomes))
 }
 
-fn cut_for(morgans: F64, chromosomes: Genome) -> Length {
-  if genome.to_units(morgans) is some(cut) and cut <= chromosomes.total { return cut }
+fn cut_for(given: GivenLength, unit: LengthUnit, chromosomes: Genome) -> Length {
+  if given.rounded(unit) is some(cut) and cut <= chromosomes.total { return cut }
   fail Problem.cut_too_long
 }

@@ -9,6 +9,8 @@ pub table LengthUnit | symbol: Str | per_morgan: F64 {
 // A length as it was written, before its unit is known. It may be too long for any genome.
 pub type GivenLength { written: Text, pub readonly number: F64, hundredth: F64 }
 
+pub const zero = GivenLength { written: "0", number: 0.0, hundredth: 0.0 }
+
 pub GivenLength is Shown {
   fn text(self) -> Text { @written }
 }

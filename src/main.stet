@@ -5,10 +5,11 @@ import cli
 import io
 import printf
 import system
-import ./dna_test { GivenCuts, GivenPercentiles, Morgans }
+import ./dna_test { GivenCuts, GivenMinSegment, GivenPercentiles }
 import ./estimates { ErrorLimit }
 import ./gene_drop { Family }
 import ./genome { Genome }
+import ./lengths { LengthUnit }
 import ./pedigree { Pedigree }
 import ./report
 import ./sampler { Settings, TrialLimit }
@@ -28,9 +29,10 @@ data Options {
   seed: Int,  // the same inputs and seed give the same results
   max_error: ErrorLimit,  // withhold an estimate whose standard error is above this
   max_trials: TrialLimit = 1_000_000,  // the most trials to run for each pair
-  min_segment: Morgans = 0.0,  // count only segments of at least this many morgans
+  min_segment: GivenMinSegment = lengths.zero,  // count only segments of at least this many morgans
   percentiles: GivenPercentiles?,  // give the total length at each of these, such as 5,50,95
   bands: GivenCuts?,  // give the chance of a total below, between and above these, such as 0.4,0.5
+  centimorgans: Bool,  // use cM for --min-segment, --bands, and the lengths and their errors
 }
 
 Options is cli.Cli {
@@ -41,6 +43,10 @@ Options is cli.Cli {
   min_segment as "--min-segment LENGTH",
   percentiles as "--percentiles NUMBERS",
   bands as "--bands LENGTHS"
+}
+
+fn Options.unit(self) -> LengthUnit {
+  if @centimorgans { :centimorgans } else { :morgans }
 }
 
 // A mistake in a file, or a name that isn't in it.
@@ -64,7 +70,8 @@ fn compare_all(options: Options) -> Bool {
     identical(used.max_error, options.max_error)
       and used.max_trials == options.max_trials
       and used.seed == options.seed
-      and genome.to_units(options.min_segment) == used.min_segment
+      and (used.unit == :centimorgans) == options.centimorgans
+      and options.min_segment.rounded(used.unit) == used.min_segment
   }
 
   // No warning comes with a refusal, or after a pair has been compared.
@@ -88,7 +95,7 @@ fn compare_all(options: Options) -> Bool {
   })
 
   settings = settings_for(options, chromosomes) catch problem {
-    fail Refusal { file: options.chromosomes.text(), reason: problem.text() }
+    fail Refusal { file: options.chromosomes.text(), reason: problem.message(options.unit()) }
   }
 
   for warning in chromosomes.warnings { warn("{options.chromosomes.text()}: {warning.text()}") }
@@ -111,9 +118,10 @@ fn settings_for(options: Options, chromosomes: Genome) -> Settings {
     seed: options.seed,
     max_error: options.max_error,
     max_trials: options.max_trials,
-    min_segment: dna_test.min_segment_for(options.min_segment, chromosomes),
+    min_segment: dna_test.min_segment_for(options.min_segment, options.unit(), chromosomes),
     percentiles: options.percentiles?.rising else [],
-    cuts: dna_test.cuts_for(options.bands, chromosomes),
+    cuts: dna_test.cuts_for(options.bands, options.unit(), chromosomes),
+    unit: options.unit(),
   }
 }
 
@@ -164,6 +172,10 @@ fn main() -> u8 {
   }
 
   options = cli.read<Options>("kinship") catch e { return cli.report(e) }
+  if options.bands is some(cuts) and not cuts.rise_in(options.unit()) {
+    return cli.report(cli.invalid("kinship", "--bands {dna_test.cuts_misfit}"))
+  }
+
   is_all_shown = compare_all(options) catch e {
     return match e {
       Refusal(refusal) => report_error(exit_refused, "{refusal.file}: {refusal.reason}")

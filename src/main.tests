@@ -447,7 +447,8 @@ test "a least segment that rounds to 0 changes nothing" with scenarios {
 }
 
 fn too_long(mistake: Str) -> CommandResult {
-  refusal(1, "lengths: {mistake}. Lengths are in morgans, so centimorgans must be divided by 100")
+  hint = "so centimorgans must be divided by 100, unless you add --centimorgans"
+  refusal(1, "lengths: {mistake}. Lengths are in morgans, {hint}")
 }
 
 test "a least segment that fits no chromosome is refused for anyone, with no warning"
@@ -669,6 +670,65 @@ test "percentiles that are malformed, out of range or out of order are a wrong c
     "50,5",
   )
   expect_wrong_value("--percentiles", value)
+}
+
+test "a length that's too long in centimorgans is refused, with no advice to divide"
+    with scenarios {
+  (option, mistake) = each(
+    ("--min-segment 100.0000001", "--min-segment is longer than every chromosome"),
+    ("--bands 80,150.0000001", "--bands has a cut above the whole genome's length"),
+  )
+
+  with_tool(() => {
+    write_file("lengths", "1 1\n2 0.5\n")
+    command = "tree lengths ann bo --seed 1 --max-error 5 {option}"
+    expect run_command("{command} --centimorgans") == refusal(1, "lengths: {mistake}")
+    expect run_command(command) == too_long(mistake)
+  })
+}
+
+test "cuts that don't rise in their unit are a wrong command line, before any file is read"
+    with scenarios {
+  options = each(
+    "--bands 0.9,0.8",
+    "--bands 90,80 --centimorgans",
+    "--bands 80,80.00000004 --centimorgans",
+    "--centimorgans --bands 0.00000004",
+  )
+
+  message = "--bands needs lengths above 0 that rise, with commas between them, such as 0.4,0.5"
+  with_tool(() => {
+    expect run_command("gone gone ann bo --seed 1 --max-error 5 {options}")
+      == refusal(2, "{message} (see --help)")
+  })
+}
+
+test "the switch takes no value, and lets no negative length through" with scenarios {
+  expect_wrong_value("--centimorgans", "7")
+  with_tool(() => {
+    expect run_command(
+      "tree lengths ann bo --seed 1 --max-error 5 --centimorgans --min-segment -1e-323"
+    ) == refusal(2, "--min-segment: can't be negative (see --help)")
+  })
+}
+
+test "the switch works wherever it stands" with scenarios {
+  with_tool(() => {
+    (start, options) = ("ann bo --seed 1 --max-error 5", "--min-segment 7 --bands 80,100")
+    last = run_command("tree lengths {start} {options} --centimorgans")
+    expect last.exit_code == 0 and last.stdout.contains("at least 7 cM\n")
+    expect run_command("--centimorgans tree lengths {start} {options}") == last
+    expect run_command("tree lengths --centimorgans {start} {options}") == last
+    expect run_command("tree lengths {start} --bands 80,100 --centimorgans --min-segment 7") == last
+  })
+}
+
+test "--help describes the switch" with scenarios {
+  with_tool(() => {
+    expect run_command("--help").stdout
+      .lines()
+      .any(line => line.trim().starts_with("--centimorgans") and line.contains("cM"))
+  })
 }
 
 const example_tree: [u8] = embed "../examples/family.txt"
