@@ -672,6 +672,200 @@ test "percentiles that are malformed, out of range or out of order are a wrong c
   expect_wrong_value("--percentiles", value)
 }
 
+test "what a parent and child share is exact in centimorgans too" with scenarios {
+  stdout = """
+    dad and son, from 1,000 trials, counting segments of at least 7 cM
+                                               estimate      standard error
+    Fraction of DNA shared                     0.484234234   0
+      standard deviation                       0             0
+    Number of shared segments                  3             0
+      standard deviation                       0             0
+    Their total length (cM)                    215           0
+      standard deviation                       0             0
+    Their mean length (cM)                     71.666666667  0
+    Chance of sharing any DNA                  1             0
+    Total at percentile 2.5                    215           0
+    Total at percentile 50                     215           0
+    Chance of a total below 57                 0             0
+    Chance of a total from 57 to 215           0             0
+    Chance of a total from 215 to 215.0000001  1             0
+    Chance of a total of 215.0000001 or more   0             0
+
+    """
+
+  with_tool(() => {
+    write_file("tree", "dad\nson dad ?\n")
+    write_file("lengths", "1 1.5\n2 0.07\n3 0.069999999\n4 0.58\n")
+    options = "--centimorgans --min-segment 7.0 --percentiles 2.5,50 --bands 57,215,215.0000001"
+    expect run_command("tree lengths dad son --seed 1 --max-error 0.01 {options}")
+      == CommandResult { stdout }
+  })
+}
+
+const cousins_tree = "g\nh\na0 g h\nb0 g h\na1 a0 ?\nb1 b0 ?\na2 a1 ?\nb2 b1 ?\na3 a2 ?\nb3 b2 ?\n"
+
+test "third cousins can be compared with a test in its own unit" with scenarios {
+  stdout = """
+    a3 and b3, from 1,000 trials, counting segments of at least 7 cM
+                                      estimate  standard error
+    Fraction of DNA shared            0.00701   0.00017
+      standard deviation              0.00540   0.00015
+    Number of shared segments         2.650     0.056
+      standard deviation              1.764     0.048
+    Their total length (cM)           49.7      1.2
+      standard deviation              38.3      1.1
+    Their mean length (cM)            18.77     0.22
+    Chance of sharing any DNA         0.9230    0.0084
+    Chance of a total below 80        0.800     0.013
+    Chance of a total from 80 to 100  0.0850    0.0088
+    Chance of a total of 100 or more  0.115     0.010
+
+    """
+
+  with_tool(() => {
+    write_file("tree", cousins_tree)
+    write_file("lengths", human_chromosomes)
+    options = "--min-segment 7 --bands 80,100 --centimorgans"
+    expect run_command("tree lengths a3 b3 --seed 1 --max-error 5 {options}")
+      == CommandResult { stdout }
+  })
+}
+
+test "the switch alone changes the lengths and their labels" with scenarios {
+  stdout = """
+    a1 and b1, from 100 trials
+                               estimate  standard error
+    Fraction of DNA shared     0.1234    0.0021
+      standard deviation       0.0210    0.0013
+    Number of shared segments  40.32     0.50
+      standard deviation       5.05      0.40
+    Their total length (cM)    875       15
+      standard deviation       148.8     8.9
+    Their mean length (cM)     21.69     0.34
+    Chance of sharing any DNA  1.000     0.030
+
+    """
+
+  with_tool(() => {
+    write_file("tree", cousins_tree)
+    write_file("lengths", human_chromosomes)
+    options = "--max-trials 100"
+    expect run_command("tree lengths a1 b1 --centimorgans --seed 3 --max-error 50 {options}")
+      == CommandResult { stdout }
+  })
+}
+
+test "a whole chromosome can be exactly the least segment and on a cut, in centimorgans"
+    with scenarios {
+  stdout = """
+    ann and bob, from 1,000 trials, counting segments of at least 50 cM
+                                      estimate  standard error
+    Fraction of DNA shared            0.3421    0.0077
+      standard deviation              0.2426    0.0043
+    Number of shared segments         1.066     0.022
+      standard deviation              0.691     0.011
+    Their total length (cM)           72.6      1.5
+      standard deviation              48.11     0.76
+    Their mean length (cM)            68.13     0.53
+    Chance of sharing any DNA         0.792     0.013
+    Chance of a total below 50        0.208     0.013
+    Chance of a total from 50 to 150  0.696     0.015
+    Chance of a total of 150 or more  0.0960    0.0093
+
+    """
+
+  with_tool(() => {
+    write_file("tree", "dad\nmum\nann dad mum\nbob dad mum\n")
+    write_file("lengths", "1 1\n2 0.5\n")
+    options = "--min-segment 50 --centimorgans --bands 50,150"
+    expect run_command("tree lengths ann bob --seed 2 --max-error 4 {options}")
+      == CommandResult { stdout }
+  })
+}
+
+test "a withheld length shows its error in centimorgans" with scenarios {
+  stdout = """
+    ann and bob, from 100 trials
+                               estimate  standard error
+    Fraction of DNA shared     withheld  0.018
+      standard deviation       withheld  0.012
+    Number of shared segments  withheld  0.11
+      standard deviation       withheld  0.075
+    Their total length (cM)    withheld  3.2
+      standard deviation       withheld  2.3
+    Their mean length (cM)     withheld  1.7
+    Chance of sharing any DNA  withheld  0.030
+
+    """
+
+  with_tool(() => {
+    write_file("tree", "dad\nmum\nann dad mum\nbob dad mum\n")
+    write_file("lengths", "1 1\n2 0.5\n")
+    options = "--max-trials 100 --centimorgans"
+    expect run_command("tree lengths ann bob --seed 2 --max-error 0.0001 {options}")
+      == CommandResult { ..refusal(3, advice), stdout }
+  })
+}
+
+test "with the switch, the chromosome file is still in morgans, and gets its warning"
+    with scenarios {
+  stdout = """
+    dad and son, from 1,000 trials
+                               estimate  standard error
+    Fraction of DNA shared     0.5       0
+      standard deviation       0         0
+    Number of shared segments  2         0
+      standard deviation       0         0
+    Their total length (cM)    6374      0
+      standard deviation       0         0
+    Their mean length (cM)     3187      0
+    Chance of sharing any DNA  1         0
+
+    """
+
+  with_tool(() => {
+    write_file("tree", "dad\nson dad ?\n")
+    write_file("lengths", "21 63\n22 0.74\n")
+    options = "--centimorgans"
+    expect run_command("tree lengths dad son --seed 1 --max-error 0.01 {options}")
+      == CommandResult { stdout, stderr: length_warning(1) }
+  })
+}
+
+test "a length's error is held to the limit as it's shown, in centimorgans" with scenarios {
+  with_tool(() => {
+    command = "tree lengths ann bo --seed 1 --max-error 0.5 --percentiles 50 --centimorgans"
+    short = run_command("{command} --max-trials 100")
+    expect short.exit_code == 3
+    expect rows_of(short.stdout).map(row => row.value is none)
+      == [false, false, false, false, true, true, true, false, true]
+    longer = run_command(command)
+    expect longer.exit_code == 0
+    expect rows_of(longer.stdout).all(row => row.error is some(error) and error <= 0.5)
+  })
+}
+
+test "either unit counts the same segments and parts the totals alike, even halfway between two lengths"
+    with scenarios {
+  // The second chromosome is often shared whole, so a billionth either way would show.
+  (morgans, centimorgans) = each(
+    ("0.07", "7"),
+    ("0.0699999995", "6.99999995"),
+    ("0.0700000005", "7.00000005"),
+    ("0.070000001", "7.0000001"),
+  )
+
+  with_tool(() => {
+    write_file("lengths", "1 1\n2 0.07\n")
+    command = "tree lengths ann bo --seed 1 --max-error 100"
+    for option in ["--min-segment", "--bands"] {
+      before = rows_of(run_command("{command} {option} {morgans}").stdout)
+      after = rows_of(run_command("{command} {option} {centimorgans} --centimorgans").stdout)
+      expect after[..4] == before[..4] and after[7..] == before[7..]
+    }
+  })
+}
+
 test "a length that's too long in centimorgans is refused, with no advice to divide"
     with scenarios {
   (option, mistake) = each(

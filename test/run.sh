@@ -41,6 +41,15 @@ if taskset -c 0 true 2> /dev/null; then
   taskset -c 0 "$PROGRAM" "$@" 2> err | diff out -
 fi
 
+# The same run in centimorgans has the same chances.
+chances() { awk '/^Chance/ { print $(NF - 1), $NF }' out; }
+chances > chances_in_morgans
+expect_exit 3 siblings small ann bo --seed 9 --max-error 0.0005 --min-segment 7 --centimorgans \
+  --percentiles "$(seq 999 | sed 's/$/e-1/' | paste -sd, -)" \
+  --bands "$(seq 3 3 15000 | sed 's/$/e-2/' | paste -sd, -)"
+expect_text out 'from 1,000,000 trials, counting segments of at least 7 cM'
+chances | diff chances_in_morgans -
+
 # A line of 100,000 generations, and then the same line closed into a loop.
 awk 'BEGIN { for (i = 1; i < 100000; i++) print "p" i, "p" i + 1, "?" }' > line
 echo '1 0.01' > short
