@@ -39,7 +39,7 @@ or a file that can't be read, 3 if an estimate is withheld, and 101 if the repor
 
 ## Comparing with a DNA test
 These three options work alone or together, and never change what's inherited in a seed's trials. Their
-lengths are in morgans, so divide a test's centimorgans by 100.
+lengths are in morgans, unless you add `--centimorgans`.
 
 - `--min-segment 0.07` leaves every shorter segment out of every row, as a test does. A segment is
   judged by its whole length, and the fraction is still out of the whole genome. A trial's **total**
@@ -52,49 +52,59 @@ lengths are in morgans, so divide a test's centimorgans by 100.
 
 A least segment that's longer than every chromosome, or a cut above the genome's length, is refused.
 
-Say that a test ignores segments under 0.07 morgans, and finds a total of about 0.9. Are the two second
+A test talks in centimorgans (cM), of which a morgan has 100. With the switch `--centimorgans`, anywhere on
+the command line:
+- `--min-segment` and `--bands` are read in cM, and rounded to 0.0000001 cM. So `--min-segment 7` counts
+  just the segments that `--min-segment 0.07` counts without the switch.
+- The total length, its standard deviation, the mean length and the percentiles are shown in cM, with
+  their standard errors, and so are the cuts and the least segment. The other rows aren't lengths.
+- `--max-error` is still in each estimate's own unit, so it's 100 times as strict for those lengths.
+  Raise it to suit: `--max-error 2` asks for their errors to be within 2 cM.
+- The chromosome file is still in morgans.
+
+Say that a test ignores segments under 7 cM, and finds a total of about 90 cM. Are the two second
 cousins, like Eve and Finn, or third cousins, like Gus and Iris? Put a band around the total:
 
-    $ tmp/main examples/family.txt examples/human.txt eve finn --seed 1 --max-error 0.02 \
-        --min-segment 0.07 --percentiles 5,50,95 --bands 0.8,1
-    eve and finn, from 26,000 trials, counting segments of at least 0.07 morgans
-                                     estimate  standard error
-    Fraction of DNA shared           0.028717  0.000072
-      standard deviation             0.011534  0.000054
-    Number of shared segments        9.254     0.020
-      standard deviation             3.221     0.015
-    Their total length (morgans)     2.0360    0.0051
-      standard deviation             0.8178    0.0038
-    Their mean length (morgans)      0.22001   0.00030
-    Chance of sharing any DNA        0.99985   0.00012
-    Total at percentile 5            0.8123    0.0090
-    Total at percentile 50           1.9688    0.0072
-    Total at percentile 95           3.503     0.013
-    Chance of a total below 0.8      0.0478    0.0013
-    Chance of a total from 0.8 to 1  0.0425    0.0013
-    Chance of a total of 1 or more   0.9097    0.0018
+    $ tmp/main examples/family.txt examples/human.txt eve finn --seed 1 --max-error 2 \
+        --centimorgans --min-segment 7 --percentiles 5,50,95 --bands 80,100
+    eve and finn, from 15,000 trials, counting segments of at least 7 cM
+                                      estimate  standard error
+    Fraction of DNA shared            0.028716  0.000094
+      standard deviation              0.011573  0.000072
+    Number of shared segments         9.269     0.026
+      standard deviation              3.228     0.019
+    Their total length (cM)           203.60    0.67
+      standard deviation              82.06     0.51
+    Their mean length (cM)            21.964    0.040
+    Chance of sharing any DNA         0.99973   0.00020
+    Total at percentile 5             80.7      1.3
+    Total at percentile 50            197.1     1.0
+    Total at percentile 95            349.6     1.9
+    Chance of a total below 80        0.0484    0.0018
+    Chance of a total from 80 to 100  0.0417    0.0016
+    Chance of a total of 100 or more  0.9099    0.0023
 
-    $ tmp/main examples/family.txt examples/human.txt gus iris --seed 1 --max-error 0.02 \
-        --min-segment 0.07 --percentiles 5,50,95 --bands 0.8,1
-    gus and iris, from 9,000 trials, counting segments of at least 0.07 morgans
-                                     estimate  standard error
-    Fraction of DNA shared           0.006865  0.000056
-      standard deviation             0.005341  0.000052
-    Number of shared segments        2.628     0.019
-      standard deviation             1.790     0.016
-    Their total length (morgans)     0.4867    0.0040
-      standard deviation             0.3787    0.0037
-    Their mean length (morgans)      0.18523   0.00074
-    Chance of sharing any DNA        0.9052    0.0031
-    Total at percentile 5            0.00000   0.00095
-    Total at percentile 50           0.4186    0.0053
-    Total at percentile 95           1.218     0.016
-    Chance of a total below 0.8      0.8169    0.0041
-    Chance of a total from 0.8 to 1  0.0814    0.0029
-    Chance of a total of 1 or more   0.1017    0.0032
+    $ tmp/main examples/family.txt examples/human.txt gus iris --seed 1 --max-error 2 \
+        --centimorgans --min-segment 7 --percentiles 5,50,95 --bands 80,100
+    gus and iris, from 5,000 trials, counting segments of at least 7 cM
+                                      estimate  standard error
+    Fraction of DNA shared            0.006784  0.000075
+      standard deviation              0.005317  0.000069
+    Number of shared segments         2.591     0.025
+      standard deviation              1.794     0.021
+    Their total length (cM)           48.10     0.53
+      standard deviation              37.70     0.49
+    Their mean length (cM)            18.564    0.100
+    Chance of sharing any DNA         0.9020    0.0042
+    Total at percentile 5             0.00      0.17
+    Total at percentile 50            41.17     0.69
+    Total at percentile 95            122.1     1.9
+    Chance of a total below 80        0.8202    0.0054
+    Chance of a total from 80 to 100  0.0816    0.0039
+    Chance of a total of 100 or more  0.0982    0.0042
 
-The total fits either relationship, since 0.9 is between percentiles 5 and 95 for both. But about 8% of
-third cousins have a total from 0.8 to 1, and about 4% of second cousins do. So if the two were equally
+The total fits either relationship, since 90 is between percentiles 5 and 95 for both. But about 8% of
+third cousins have a total from 80 to 100, and about 4% of second cousins do. So if the two were equally
 likely before the test, the odds are now about 2 to 1 on third cousins.
 
 ## The files
@@ -111,8 +121,9 @@ A tree that makes anyone their own ancestor is refused, with the loop:
     kinship: tree.txt: a is their own ancestor: a is a child of b, who is a child of a
 
 **The chromosomes** have a line `NAME LENGTH` each. The length is in morgans: the average number of
-switches between the pair in a generation. Divide centimorgans by 100. Switches are independent of
-each other and the same in both sexes, so this doesn't model X or Y.
+switches between the pair in a generation. Divide centimorgans by 100, even with
+`--centimorgans`. Switches are independent of each other and the same in both sexes, so this doesn't
+model X or Y.
 A chromosome that's longer than 20 morgans, or is named X, Y, chrX or chrY in any mix of capitals and
 small letters, gets a warning on standard error before the trials start. It's still used as written,
 since a fictional genome may mean it.
@@ -157,6 +168,9 @@ The rest is only tested:
 - That a seed gives the same output again, on one core or several, and that no trial is run twice.
 - That reports without the three options for a DNA test are as they were before those were added, and
   that the options don't change what's inherited.
+- That reports without `--centimorgans` are as they were before it was added.
+- That a length is rounded to the same billionth of a morgan in either unit, on generated lengths and
+  ones that are halfway between two. That in cM just the lengths and their errors are 100 times as large.
 - That a percentile is the total that its definition gives, on generated totals.
 - That a parent who's named is never taken as unknown, wherever a `#` is on the line.
 - That control characters in names are made harmless, in reports, refusals and warnings.

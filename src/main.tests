@@ -928,7 +928,23 @@ test "--help describes the switch" with scenarios {
 const example_tree: [u8] = embed "../examples/family.txt"
 const example_chromosomes: [u8] = embed "../examples/human.txt"
 
-test "README.md's example weighs a total of 0.9 between second and third cousins" with scenarios {
+test "README.md's example weighs a total of 90 cM between second and third cousins" with scenarios {
+  (names, values) = each(
+    ("eve finn", [80.7, 197.1, 349.6, 0.0484, 0.0417, 0.9099]),
+    ("gus iris", [0.0, 41.17, 122.1, 0.8202, 0.0816, 0.0982]),
+  )
+
+  set_time_limit(120s)
+  with_tool(() => {
+    write_file("tree", example_tree)
+    write_file("lengths", example_chromosomes)
+    options = "--centimorgans --min-segment 7 --percentiles 5,50,95 --bands 80,100"
+    run = run_command("tree lengths {names} --seed 1 --max-error 2 {options}")
+    expect run.exit_code == 0 and rows_of(run.stdout)[8..].filter_map(row => row.value) == values
+  })
+}
+
+test "the same question in morgans gets the answer that it always did" with scenarios {
   (names, values) = each(
     ("eve finn", [0.8123, 1.9688, 3.503, 0.0478, 0.0425, 0.9097]),
     ("gus iris", [0.0, 0.4186, 1.218, 0.8169, 0.0814, 0.1017]),
