@@ -129,40 +129,43 @@ small letters, gets a warning on standard error before the trials start. It's st
 since a fictional genome may mean it.
 
 ## What's proved, and what's tested
-These are proved, for every call that returns:
-- No tree that's accepted has a loop in its links from child to parent. Reading those links from the
-  file is only tested.
-- Two people with an ancestor in common are never reported as unrelated. That all others are reported
-  so, finding people by their names, and listing each of a pair's ancestors just once are only tested.
-- In a trial, everyone gets one whole copy of a chromosome from each of their own parents in the tree,
-  and has at every place what one of that parent's copies has there. A copy from an unknown parent
-  has a label that no other unknown parent's has.
-- A child's copy changes between the parent's two at exactly the switches that were drawn. How often
-  they fall, and that it's as likely to start on either, are only tested.
-- For two people's copies of a chromosome, the number of segments and the lengths shared are exactly
-  those that comparing every single place would give, where a place counts just if its whole segment
-  is at least as long as the least segment. Picking out the two relatives' copies, passing the least
-  segment on to each trial, and adding up the chromosomes are only tested.
-- In every trial, a parent and child share just the chromosomes that are long enough to count, each as
-  one whole segment, however else they're related. Which rows then have an error of 0 is only tested.
-- A total is counted in exactly one band: the one that it's in, or the higher if it's on a cut. That
-  every trial's total is counted, and turning the counts into chances, are only tested.
-- The table has a row for each of the eight usual estimates, then for each percentile, and then for
-  each band. Its cell has the rounded value if its standard error is within `--max-error`, and
-  otherwise says `withheld`. Reading the percentiles and cuts from the command line, the rounding, the
-  labels' words, and laying out and printing the table are only tested.
+The proofs cover single steps of a run, and not the estimates themselves. **That an estimate and its
+standard error are right is only tested.** So are reading the files and the command line, finding people by
+their names, and wording, rounding and printing the output. No proof rules out a crash or an endless run.
+
+These are proved about the tree and a trial:
+- No accepted tree makes anyone their own ancestor.
+- Two people with an ancestor in common are never reported as unrelated. That relies on each ancestor
+  being listed once for the trials, which is only tested. So is that all other pairs are called unrelated.
+- Everyone gets one whole copy of a chromosome from each of their parents. At every place, it has what one
+  of that parent's two copies has there. No two unknown parents pass on the same DNA.
+- The step that mixes a parent's two copies changes between them at exactly the switches that were drawn.
+  That every child's copy is mixed so, how often switches fall, and that either copy is as likely to come
+  first are only tested.
+- Comparing two people's copies of a chromosome finds exactly the segments and lengths that a look at
+  every single place would. A segment counts whole if it's at least as long as the least segment, and
+  otherwise not at all. That a trial compares the right two people, uses your `--min-segment` and adds up
+  the chromosomes is only tested.
+- A parent and child share each chromosome that's long enough to count as one whole segment, and nothing
+  else, however else they're related. Which rows then have an error of 0 is only tested.
+
+These are proved about the report:
+- A total is counted in just the band that it's in, or the higher one if it's on a cut. That every trial's
+  total is counted is only tested.
+- A table has a row for each of the eight usual estimates, then each percentile, and then each band. A row
+  shows its value if its standard error is within `--max-error`, and otherwise says `withheld`.
 - Sampling never asks for more trials than `--max-trials`. It only ends sooner after a whole batch, and
   with no row to withhold. That it ends after the first such batch is only tested.
-- Unless an input is refused, the exit code is 3 if any pair's table withholds an estimate, and
-  otherwise 0. That every pair gets a report is only tested.
-- No warning comes with a refusal, or after a pair has been compared. Which warnings a file gets, and
-  that they're printed, are only tested.
+- If the inputs are accepted and the output can be written, the exit code is 3 if any table withholds an
+  estimate, and otherwise 0. That every pair gets a report is only tested.
+- No warning comes with a refusal, or after a pair has been compared. Which warnings a file gets is only
+  tested.
 
 The compiler checks that the estimates can't depend on the clock or the system's random numbers.
-That a loop which is shown is really in the tree's links is checked on every refusal. Turning it back
-into names is only tested, on generated files.
+Before it shows a loop, the program checks that the loop is really in the tree. That it then prints the
+right names is only tested, on generated files.
 
-The rest is only tested:
+The tests also cover:
 - The gene drop as a whole, against the textbook's values for well-known relatives, and against an
   exact model on generated trees, including inbred ones.
 - That a seed gives the same output again, on one core or several, and that no trial is run twice.
