@@ -52,3 +52,43 @@ These are documented, and look deliberate.
   million people.
 - A million people in a line (1 s), 4,950 unrelated pairs in a tree of 100,000 (6 s), a parent and child on a
   million morgans, and a million trials with 999 percentiles and 3,545 cuts (9 s).
+
+## 2027-01-06, at f8d3a16
+A second look at the same code, so the findings above still stand. I found no wrong estimate or panic, and
+one small bug.
+
+### Bugs, worst first
+**1. Finished reports are lost if a run is stopped while its output goes to a file or a pipe.**
+This compares ten pairs, which takes 43 s on four cores. `timeout` stands in for Ctrl-C after 15 s.
+
+    timeout -s INT 15 tmp/main examples/family.txt examples/human.txt ann bob cleo dan eve \
+        --seed 1 --max-error 0.005 > tmp/out.txt
+
+- Right: the file has the four tables that were finished, as a terminal does by then. No document promises
+  it, but a student who stops at a slow pair would expect to keep the earlier ones.
+- Seen: the file is empty. It's the same with TERM or HUP, and with `| tee tmp/out.txt`, which also shows
+  nothing meanwhile. With all twelve people in that tree and a limit of 0.01, the file only grew about
+  8 KB at a time, at 11, 30, 49 and 56 s.
+- Only time is lost, since the same seed gives those tables again. A run that ends by itself loses nothing.
+
+### For the owner to decide
+These follow README.md's rules, but each can mislead with no warning.
+- **A placeholder for a parent makes strangers related.** With the lines `a unknown m`, `b unknown n`, `m`
+  and `n`, the refusal says that "the parent unknown has no line of their own", and suggests `?`. Add the
+  line `unknown` instead, and a and b are half siblings, who share 0.25. A line `0` is accepted too.
+- **A chromosome named `#1` is a comment.** With that one change to examples/human.txt, a parent and child
+  share exactly 32.59 morgans, and not 35.45. In the tree, a parent named `#1` is refused.
+
+### What I tried
+- Runs of 16 to 38 million trials, where a small bias would show, against formulas for half siblings and a
+  grandparent, with and without a least segment. All 24 values were within 1.5 errors.
+- Genomes beyond README.md's check of the errors: a chromosome of 20 or 200 morgans, 500 short ones, one long
+  among 100 short, and least segments that make sharing rare. For half siblings, the fraction, number, total
+  and mean length each missed by three errors for at most 3 of 500 seeds.
+- Whether different seeds give independent runs. They did for 1,000 seeds spaced by 1, 2^32 or 2^53. Some far
+  apart give nearly the same report, such as 1 and 8709371129873690709, but I had to construct those.
+- Names like options or numbers, in other scripts, with Unicode spaces or direction marks, and of 100,000
+  letters. Chromosome files with a heading, a total, a decimal comma and lengths at the warning's edge.
+- A tree that's emptied during a run, one from a pipe that stalls for 35 s, and a report given as either file.
+- A closed herd of 100 over 20 generations (12 s for 6,000 trials), and 100,000 chromosomes (11 s for 1,000).
+  At 20 million trials, percentiles took 16 MB for each million, as NOTES.md says.
