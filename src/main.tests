@@ -417,6 +417,57 @@ test "a control character in the file's name is escaped in a warning" with scena
   })
 }
 
+fn stand_in_warning(line: Int, name: Str) -> Text {
+  "kinship: warning: tree: line {line}: {name} is taken as one real person, "
+    + "so their children are related. For an unknown parent, write ?\n"
+}
+
+test "a stand-in for an unknown parent is taken as a person, with a warning" with scenarios {
+  stdout = """
+    a and b, from 1,000 trials
+                                  estimate  standard error
+    Fraction of DNA shared        0.2517    0.0038
+      standard deviation          0.1210    0.0022
+    Number of shared segments     2.552     0.032
+      standard deviation          1.024     0.024
+    Their total length (morgans)  0.755     0.011
+      standard deviation          0.3631    0.0066
+    Their mean length (morgans)   0.2958    0.0049
+    Chance of sharing any DNA     0.9880    0.0034
+
+    """
+
+  with_tool(() => {
+    write_file("tree", "a unknown m\nb unknown n\nm\nn\nunknown\n")
+    write_file("lengths", "1 1\n2 0.5\n")
+    expect run_command("tree lengths a b --seed 1 --max-error 0.05")
+      == CommandResult { stdout, stderr: stand_in_warning(5, "unknown") }
+  })
+}
+
+test "a father named 0 makes full siblings, with a warning" with scenarios {
+  stdout = """
+    ann and bob, from 1,000 trials
+                                  estimate  standard error
+    Fraction of DNA shared        0.4952    0.0054
+      standard deviation          0.1700    0.0035
+    Number of shared segments     3.019     0.032
+      standard deviation          1.007     0.031
+    Their total length (morgans)  1.1103    0.0091
+      standard deviation          0.2891    0.0064
+    Their mean length (morgans)   0.3678    0.0054
+    Chance of sharing any DNA     0.9990    0.0030
+
+    """
+
+  with_tool(() => {
+    write_file("tree", "0\nmum\nann 0 mum\nbob 0 mum\n")
+    write_file("lengths", "1 1\n2 0.5\n")
+    expect run_command("tree lengths ann bob --seed 2 --max-error 0.05")
+      == CommandResult { stdout, stderr: stand_in_warning(1, "0") }
+  })
+}
+
 test "a chromosome that's shorter than the least segment drops out for a parent" with scenarios {
   stdout = """
     ann and dad, from 1,000 trials, counting segments of at least 2 morgans
