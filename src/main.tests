@@ -1,5 +1,7 @@
 // These tests run the real main on a simulated machine.
+import random
 import server/scenarios { CommandResult, run_command, write_file }
+import ./ancestry { Parents }
 
 const tree_file = "ann dad mom\nbo dad mom\ndad\nmom\n"
 const chromosome_file = "1 2\n2 0.5\n"
@@ -465,6 +467,101 @@ test "a father named 0 makes full siblings, with a warning" with scenarios {
     write_file("lengths", "1 1\n2 0.5\n")
     expect run_command("tree lengths ann bob --seed 2 --max-error 0.05")
       == CommandResult { stdout, stderr: stand_in_warning(1, "0") }
+  })
+}
+
+// Stand-ins for an unknown parent, and names that are only like one.
+table Spelling   | word: Str  | is_stand_in: Bool {
+  zero           | "0"        | true
+  dash           | "-"        | true
+  na             | "NA"       | true
+  small_na       | "na"       | true
+  mixed_na       | "nA"       | true
+  unknown        | "unknown"  | true
+  mixed_unknown  | "UnKnowN"  | true
+  zeros          | "00"       | false
+  dashes         | "--"       | false
+  slashed_na     | "N/A"      | false
+  nan            | "nan"      | false
+  longer_unknown | "unknown2" | false
+}
+
+// A parent is unknown unless their pick is an earlier person, and not the other parent.
+fn parents_from(picks: [(u8, u8)]) -> List<Parents> {
+  List.filled_by(picks.size, child => {
+    (father, mother) = (Int(picks[child].0) % (child + 1), Int(picks[child].1) % (child + 1))
+    Parents {
+      father: if father < child { father } else { none },
+      mother: if mother < child and mother != father { mother } else { none },
+    }
+  })
+}
+
+fn lines_for(tree: [Parents], names: [Text]) -> List<Text> {
+  List.filled_by(tree.size, person => {
+    father = tree[person].father.map(parent => names[parent]) else "?"
+    mother = tree[person].mother.map(parent => names[parent]) else "?"
+    "{names[person]} {father} {mother}"
+  })
+}
+
+test "the first stand-in with two children gets a warning, and nothing else changes" (
+  picks: [(u8, u8); 8],
+  seed: Int,
+  is_withheld: Bool,
+) with scenarios {
+  var rng = random.new(seed), spellings = copy Spelling.all[..], order = List.filled_by(8, n => n)
+  rng.shuffle(edit spellings)
+  rng.shuffle(edit order)
+
+  // The last two people are compared, so theirs are the only names in the report.
+  parents = parents_from(picks)
+  plain_names = List.filled_by(8, person => "p{person}")
+  names = spellings[..6].map(spelling => copy spelling.word) + plain_names[6..]
+  first_line = order.find_where(
+    person => person < 6
+      and spellings[person].is_stand_in
+      and parents.count(both => both.has(person)) >= 2
+  )
+
+  warning = first_line.map(index => stand_in_warning(index + 2, names[order[index]])) else ""
+  limit = if is_withheld { 1e-9 } else { 100.0 }
+  command = "tree lengths p6 p7 --seed 1 --max-trials 100 --max-error {limit}"
+  with_tool(() => {
+    write_file("lengths", "X 0.5\n")
+    write_file("tree", lines_for(parents, plain_names).join("\n"))
+    plain = run_command(command)
+    expect plain.exit_code is 0 | 3
+
+    lines = lines_for(parents, names)
+    write_file("tree", "# a heading\n" + order.map(person => lines[person]).join("\n"))
+    expect run_command(command) == CommandResult { ..plain, stderr: warning + plain.stderr }
+  })
+}
+
+const stand_in_tree = "ann NA mom\nbo NA mom\nNA\nmom\n"
+
+test "a stand-in's warning comes once and first, however many pairs there are" with scenarios {
+  with_tool(() => {
+    write_file("tree", stand_in_tree)
+    write_file("lengths", suspect_chromosomes)
+    expect run_command("tree lengths ann bo mom NA --seed 1 --max-error 100").stderr
+      == stand_in_warning(3, "NA") + length_warning(3) + name_warning(2, "Y")
+  })
+}
+
+test "a stand-in gets no warning if any input is refused" with scenarios {
+  (arguments, exit_code) = each(
+    ("lengths ann cy", 1),
+    ("tree ann bo", 1),
+    ("gone ann bo", 2),
+    ("lengths ann bo --bands 9", 1),
+  )
+
+  with_tool(() => {
+    write_file("tree", stand_in_tree)
+    run = run_command("tree {arguments} --seed 1 --max-error 1")
+    expect run.exit_code == exit_code and not run.stderr.contains("warning")
   })
 }
 
