@@ -22,6 +22,7 @@ None.
 12. A length means the same in either unit: 7 cM counts just the segments that 0.07 morgans counts, and a
     cut at 80 cM parts the totals just as one at 0.8 morgans does.
 13. Without `--centimorgans`, every report is as it was before that switch.
+14. A warning never changes a report or an exit code.
 
 ## Other rules
 - The error limit is absolute, in each estimate's own unit. The count of segments is then usually the
@@ -83,8 +84,10 @@ None.
 - A least segment or a cut that's too long for the genome gets exit code 1, however large it is. That's
   checked after the files and the names, and the least segment is checked first. The message names the
   option. Only without `--centimorgans` does it go on to say to divide by 100 or to use that switch.
-- A chromosome file that's probably a mistake is used, with a warning on standard error: first for a
-  length, as rounded, of more than 20 morgans, and then for the name X, Y, chrX or chrY in any case.
-  Each warning is one line, gives the file and the first line that calls for it, and comes once at
-  most. They come after all the inputs are accepted and before any trial, even if no trial is needed,
-  and change neither the report nor the exit code.
+- A file that's probably a mistake is used, with a warning on standard error: first for a stand-in for an
+  unknown parent, then for a chromosome's length, as rounded, of more than 20 morgans, and then for the
+  name X, Y, chrX or chrY in any case. Each warning is one line, gives the file and the first line that
+  calls for it, and comes once at most. They come after all the inputs are accepted and before any trial,
+  even if no trial is needed.
+- A stand-in's warning gives their own line, and not a child's. They may be one child's father and
+  another's mother. `NA` and `na` are two people, so with one child each they get no warning.

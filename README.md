@@ -120,6 +120,11 @@ A tree that makes anyone their own ancestor is refused, with the loop:
 
     kinship: tree.txt: a is their own ancestor: a is a child of b, who is a child of a
 
+Only `?` means unknown. If someone named `0`, `-`, `NA` or `unknown`, in any mix of capitals and small
+letters, is a parent of two or more people anywhere in the tree, you get a warning on standard error before
+the trials start. They're still taken as one real person, since the name may be meant. No other stand-in for
+an unknown parent is noticed.
+
 **The chromosomes** have a line `NAME LENGTH` each. The length is in morgans: the average number of
 switches between the pair in a generation. Divide centimorgans by 100, even with
 `--centimorgans`. Switches are independent of each other and the same in both sexes, so this doesn't
@@ -176,6 +181,8 @@ The tests also cover:
   ones that are halfway between two. That in cM just the lengths and their errors are 100 times as large.
 - That a percentile is the total that its definition gives, on generated totals.
 - That a parent who's named is never taken as unknown, wherever a `#` is on the line.
+- That a stand-in for an unknown parent gets its warning, and that the report and the exit code are what
+  they'd be with any other name, on generated trees.
 - That control characters in names are made harmless, in reports, refusals and warnings.
 - The size of the floor under each estimate's standard error, which NOTES.md gives, and that it allows
   for whatever one switch can change in a small generated tree.

@@ -98,6 +98,7 @@ fn compare_all(options: Options) -> Bool {
     fail Refusal { file: options.chromosomes.text(), reason: problem.message(options.unit()) }
   }
 
+  if tree.stand_in is some(stand_in) { warn("{options.tree.text()}: {stand_in.warning()}") }
   for warning in chromosomes.warnings { warn("{options.chromosomes.text()}: {warning.text()}") }
 
   var is_all_shown = true

@@ -5,8 +5,15 @@ import ./records { Record }
 // What a tree file has in place of a parent's name, if that parent is unknown.
 const unknown = "?"
 
+// What other programs' files have there, in small letters. Here these are names like any other.
+const stand_ins: List<Text> = ["0", "-", "na", "unknown"]
+
 // People are numbered in the order of their lines.
-pub type Pedigree { numbers: Map<Text, Int>, pub readonly parents: List<Parents> }
+pub type Pedigree {
+  numbers: Map<Text, Int>,
+  pub readonly parents: List<Parents>,
+  pub readonly stand_in: StandIn?,
+}
   // Nobody is their own ancestor.
   claim ancestry.has_no_loop(@parents)
 
@@ -36,6 +43,14 @@ pub Problem is Shown {
   }
 }
 
+// Someone who's probably meant as several unknown parents, though the name may be a real one.
+pub type StandIn { line: Int, name: Text }
+
+pub fn StandIn.warning(self) -> Text {
+  "line {@line}: {@name} is taken as one real person, so their children are related. "
+    + "For an unknown parent, write ?"
+}
+
 // Reads a tree file, in which each line is NAME or NAME FATHER MOTHER, in any order.
 pub fn read(text: Str) -> Pedigree {
   people = records.read(text)
@@ -54,10 +69,22 @@ pub fn read(text: Str) -> Pedigree {
     }
   }
 
-  Pedigree { numbers, parents }
+  Pedigree { numbers, parents, stand_in: first_stand_in(people, parents) }
 }
 
 pub fn Pedigree.find(self, name: Str) -> Int? { @numbers.get(name) }
+
+// With only one child, a stand-in can't make two strangers related.
+fn first_stand_in(people: [Record], parents: [Parents]) -> StandIn? {
+  for number, person in people {
+    name = person.words[0]
+    if stand_ins.has(name.lower_ascii()) and parents.count(both => both.has(number)) >= 2 {
+      return StandIn { line: person.line, name }
+    }
+  }
+
+  none
+}
 
 // In a parent's place, a word such as #1 may be meant as a name. To take it for a comment would
 // quietly make that parent unknown.
