@@ -565,6 +565,60 @@ test "a stand-in gets no warning if any input is refused" with scenarios {
   })
 }
 
+// Lines for this person and so many generations of their ancestors, none of whom are related.
+fn filled_in(name: Str, generations: Int) -> Text {
+  if generations == 0 { return "{name}\n" }
+  "{name} {name}f {name}m\n"
+    + filled_in("{name}f", generations - 1)
+    + filled_in("{name}m", generations - 1)
+}
+
+test "remote ancestors' parents are left out, but inbreeding above a common ancestor counts"
+    with scenarios {
+  stdout = """
+    a and b, from 12,000 trials
+                                  estimate  standard error
+    Fraction of DNA shared        0.07205   0.00078
+      standard deviation          0.08512   0.00072
+    Number of shared segments     1.1458    0.0099
+      standard deviation          1.0831    0.0080
+    Their total length (morgans)  0.2161    0.0023
+      standard deviation          0.2554    0.0022
+    Their mean length (morgans)   0.1886    0.0015
+    Chance of sharing any DNA     0.6708    0.0043
+
+    """
+
+  tree = "a x ?\nb y ?\nx top xm\ny top ym\ntop tf tm\ntf old ?\ntm old ?\n"
+  with_tool(() => {
+    write_file("tree", tree + filled_in("xm", 2) + filled_in("ym", 2) + filled_in("old", 2))
+    write_file("lengths", "1 1\n2 0.5\n")
+    expect run_command("tree lengths a b --seed 3 --max-error 0.01") == CommandResult { stdout }
+  })
+}
+
+test "one of the pair isn't remote, even with just one child" with scenarios {
+  stdout = """
+    k and kfm, from 7,000 trials
+                                  estimate  standard error
+    Fraction of DNA shared        0.2516    0.0017
+      standard deviation          0.14487   0.00088
+    Number of shared segments     1.7544    0.0099
+      standard deviation          0.8270    0.0075
+    Their total length (morgans)  0.7549    0.0052
+      standard deviation          0.4346    0.0026
+    Their mean length (morgans)   0.4303    0.0027
+    Chance of sharing any DNA     0.9469    0.0027
+
+    """
+
+  with_tool(() => {
+    write_file("tree", filled_in("k", 4))
+    write_file("lengths", "1 1\n2 0.5\n")
+    expect run_command("tree lengths k kfm --seed 4 --max-error 0.01") == CommandResult { stdout }
+  })
+}
+
 test "a chromosome that's shorter than the least segment drops out for a parent" with scenarios {
   stdout = """
     ann and dad, from 1,000 trials, counting segments of at least 2 morgans

@@ -66,3 +66,36 @@ awk 'BEGIN { print "m0"; print "f0"
   for (i = 1; i <= 60; i++) { print "m" i, "m" i - 1, "f" i - 1; print "f" i, "m" i - 1, "f" i - 1 } }' > inbred
 expect_exit 0 inbred genome m60 f60 --seed 1 --max-error 1 --max-trials 100
 expect_text out 'Fraction of DNA shared        1.000'
+
+# Writes the file cousins: two first cousins, with their ancestors for this many generations.
+write_cousins() {
+  awk -v generations="$1" 'function fill(name, left) {
+      if (left == 0) { print name; return }
+      print name, name "f", name "m"; fill(name "f", left - 1); fill(name "m", left - 1)
+    }
+    BEGIN { print "cleo carl ann\ndan bob dora\nann george greta\nbob george greta"
+      fill("carl", generations - 1); fill("dora", generations - 1)
+      fill("george", generations - 2); fill("greta", generations - 2) }' > cousins
+}
+
+# Remote ancestors cost no trials any time, whether the tree has 768 people or 196,608. To drop genes
+# through all of the larger one would take hours.
+printf '%s\n' 2.86 2.69 2.23 2.15 2.04 1.92 1.87 1.68 1.66 1.81 1.58 \
+  1.75 1.26 1.20 1.42 1.34 1.28 1.18 1.08 1.08 0.63 0.74 | awk '{ print NR, $0 }' > human
+cat > expected <<'END'
+cleo and dan, from 46,000 trials
+                              estimate  standard error
+Fraction of DNA shared        0.124918  0.000100
+  standard deviation          0.021421  0.000071
+Number of shared segments     40.948    0.025
+  standard deviation          5.337     0.018
+Their total length (morgans)  8.8567    0.0071
+  standard deviation          1.5188    0.0050
+Their mean length (morgans)   0.21629   0.00015
+Chance of sharing any DNA     1.000000  0.000065
+END
+for generations in 8 16; do
+  write_cousins $generations
+  timeout 60 "$PROGRAM" cousins human cleo dan --seed 1 --max-error 0.025 > out
+  diff expected out
+done
