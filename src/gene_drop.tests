@@ -150,6 +150,104 @@ test "two people are both inbred only if each one's parents are related" {
   expect not family_of(tree, outbred, "kid").are_both_inbred()
 }
 
+// A parent who's unknown, has no child so far (which is drawn twice as often), or is anyone further
+// back.
+type Link = unknown | new | also_new | anyone(u8)
+
+// People 0 and 1 are the pair, and parents come after their children. Most of the parents are new,
+// so there are remote ancestors, and the others join lines together at any depth.
+fn spreading_tree(links: [(Link, Link)]) -> List<Parents> {
+  var tree = List<Parents>(), unused = 2
+  for child, (first_link, second_link) in links {
+    unused = max(unused, child + 1)
+    father = first_link.parent(child, links.size, edit unused)
+    mother = second_link.parent(child, links.size, edit unused)
+    tree.push(Parents { father, mother: if mother == father { none } else { mother } })
+  }
+
+  tree
+}
+
+fn Link.parent(self, child: Int, size: Int, edit unused: Int) -> Int? {
+  match self {
+    :new | :also_new if unused < size => replace(edit unused, unused + 1)
+    :anyone(pick) if child + 1 < size => child + 1 + Int(pick) % (size - child - 1)
+    else => none
+  }
+}
+
+fn family_in(tree: [Parents], first: Int, second: Int) -> Family {
+  lines = List.filled_by(tree.size, person => {
+    words = [tree[person].father, tree[person].mother].map(known => known.map(n => "{n}") else "?")
+    "{person} {words.join(" ")}"
+  })
+
+  Family.of(pedigree.read(lines.join("\n")), first, second)
+}
+
+// Adds this person's ancestors and then the person, father's side first, unless they're listed.
+fn add_lineage(edit people: List<Int>, tree: [Parents], known: Int?) {
+  person = known else return
+  if people.has(person) { return }
+  add_lineage(edit people, tree, tree[person].father)
+  add_lineage(edit people, tree, tree[person].mother)
+  people.push(person)
+}
+
+fn with_ancestors(tree: [Parents], people: [Int]) -> List<Int> {
+  var all = List<Int>()
+  for person in people { add_lineage(edit all, tree, person) }
+  all
+}
+
+// README.md's definition, word for word.
+fn is_remote(tree: [Parents], pair: [Int], ancestor: Int) -> Bool {
+  everyone = with_ancestors(tree, pair)
+  with_ancestors(tree, [ancestor])
+    .all(person => everyone.count(child => tree[child].has(person)) == 1 and not pair.has(person))
+}
+
+// A seed's digits depend on the members' order too, so this pins that.
+test "trials go through just those who are left once every remote ancestor's parents are unknown" (
+  links: [(Link, Link); 16],
+) {
+  tree = spreading_tree(links)
+  for (first, second) in [(0, 1), (1, 0), (0, 3), (2, 3)] {
+    cut = List.filled_by(tree.size, person => {
+      is_cut = is_remote(tree, [first, second], person)
+      if is_cut { Parents { father: none, mother: none } } else { tree[person] }
+    })
+
+    people = with_ancestors(cut, [first, second])
+    family = family_in(tree, first, second)
+    expect family.first == people.find(first) and family.second == people.find(second)
+    expect family.members == people.map(person => Parents {
+      father: place_in(people, cut[person].father),
+      mother: place_in(people, cut[person].mother),
+    })
+  }
+}
+
+fn place_in(people: [Int], person: Int?) -> Int? { people.find(try person) }
+
+// This doesn't look at who's remote, so it would catch a mistake in that rule itself.
+test "nobody who's left out of the trials could have changed a true value" (
+  links: [(Link, Link); 7],
+) {
+  tree = spreading_tree(links)
+  family = family_in(tree, 0, 1)
+  whole = exact_model.sharing(tree, 0, 1, [0.2])
+  kept = exact_model.sharing(family.members, family.first, family.second, [0.2])
+  expect kept.chance_of_none.is_near(whole.chance_of_none, 1e-9)
+  for (found, right) in [
+    (kept.segments, whole.segments),
+    (kept.length, whole.length),
+    (kept.both_copies, whole.both_copies),
+  ] {
+    expect found.mean.is_near(right.mean, 1e-9) and found.variance.is_near(right.variance, 1e-9)
+  }
+}
+
 // A trial takes time and memory for each piece.
 test "a copy's pieces don't keep growing in number down a long inbred line" {
   var tree = "m0\nf0\n"
