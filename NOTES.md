@@ -11,18 +11,22 @@ None.
    isn't passed off as impossible.
 4. The same inputs and seed always give me the same results.
 5. At every place on a chromosome, a child has what one of the parent's two copies has there, and it
-   changes copy as often as the chromosome's length says.
+   changes copy as often as the chromosome's length says. This doesn't apply to a remote ancestor's
+   parents, as README.md defines them.
 6. Relatives are counted as sharing DNA exactly where they have it from the same source, in a segment
    that counts. Unknown parents never make two people related.
-7. A parent whom I named is never quietly taken as unknown.
+7. A parent whom I named is never quietly taken as unknown, unless they're a remote ancestor's parent.
 8. A standard error of 0 is only ever shown for a value that's exactly right.
 9. A segment counts whole or not at all, and counts exactly when it's at least as long as I asked.
 10. Every trial falls in exactly one band.
-11. Without `--min-segment`, `--percentiles` and `--bands`, every report is as it was before them.
+11. Without `--min-segment`, `--percentiles` and `--bands`, every report is as it was before them, unless
+    the pair has a remote ancestor whose parent is named.
 12. A length means the same in either unit: 7 cM counts just the segments that 0.07 morgans counts, and a
     cut at 80 cM parts the totals just as one at 0.8 morgans does.
-13. Without `--centimorgans`, every report is as it was before that switch.
+13. Without `--centimorgans`, every report is as it was before that switch, with the same exception.
 14. A warning never changes a report or an exit code.
+15. Anyone who could change what a pair shares still counts, however far back they are.
+16. A remote ancestor's parents make no difference to a report, and add nothing to a trial's time.
 
 ## Other rules
 - The error limit is absolute, in each estimate's own unit. The count of segments is then usually the

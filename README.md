@@ -125,6 +125,12 @@ letters, is a parent of two or more people anywhere in the tree, you get a warni
 the trials start. They're still taken as one real person, since the name may be meant. No other stand-in for
 an unknown parent is noticed.
 
+A tree may be as deep as you like. For a given pair, an ancestor is **remote** if they and all of their own
+ancestors each have just one child among the pair and the pair's ancestors, and none of them is one of the
+pair. A remote ancestor's parents can't change any true value, so the trials leave them out. The report is
+just what it would be if that ancestor's line were only their name, and takes about as long. Everyone else
+counts, however far back they are, and the whole tree is still checked for loops and mistakes.
+
 **The chromosomes** have a line `NAME LENGTH` each. The length is in morgans: the average number of
 switches between the pair in a generation. Divide centimorgans by 100, even with
 `--centimorgans`. Switches are independent of each other and the same in both sexes, so this doesn't
@@ -140,10 +146,12 @@ their names, and wording, rounding and printing the output. No proof rules out a
 
 These are proved about the tree and a trial:
 - No accepted tree makes anyone their own ancestor.
-- Two people with an ancestor in common are never reported as unrelated. That relies on each ancestor
-  being listed once for the trials, which is only tested. So is that all other pairs are called unrelated.
-- Everyone gets one whole copy of a chromosome from each of their parents. At every place, it has what one
-  of that parent's two copies has there. No two unknown parents pass on the same DNA.
+- The trials take every remote ancestor's parents as unknown, and give everyone else the parents that they
+  have in the tree. Two people with an ancestor in common are never reported as unrelated. Both rely on the
+  list of the pair's ancestors having each of them once and nobody else, which is only tested. So is that all
+  other pairs are called unrelated, and that a remote ancestor's parents can't change a true value.
+- Everyone in a trial gets one whole copy of a chromosome from each of their parents. At every place, it has
+  what one of that parent's two copies has there. No two unknown parents pass on the same DNA.
 - The step that mixes a parent's two copies changes between them at exactly the switches that were drawn.
   That every child's copy is mixed so, how often switches fall, and that either copy is as likely to come
   first are only tested.
@@ -176,11 +184,14 @@ The tests also cover:
 - That a seed gives the same output again, on one core or several, and that no trial is run twice.
 - That reports without the three options for a DNA test are as they were before those were added, and
   that the options don't change what's inherited.
-- That reports without `--centimorgans` are as they were before it was added.
+- That reports without `--centimorgans` are as they were before it was added. Neither of these holds for a
+  pair with a remote ancestor whose parent is named.
+- That leaving out remote ancestors' parents changes no true value, by the exact model on generated trees of
+  seven people, and that cousins get the same report with 768 people in their tree as with 196,608.
 - That a length is rounded to the same billionth of a morgan in either unit, on generated lengths and
   ones that are halfway between two. That in cM just the lengths and their errors are 100 times as large.
 - That a percentile is the total that its definition gives, on generated totals.
-- That a parent who's named is never taken as unknown, wherever a `#` is on the line.
+- That a parent who's named is never read as unknown, wherever a `#` is on the line.
 - That a stand-in for an unknown parent gets its warning, and that the report and the exit code are what
   they'd be with any other name, on generated trees.
 - That control characters in names are made harmless, in reports, refusals and warnings.

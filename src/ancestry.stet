@@ -91,6 +91,95 @@ pub fn are_related(tree: [Parents], first: Int, second: Int) -> Bool {
   lineage(tree, [second]).any(person => first_lineage.has(person))
 }
 
+// Whether this person and all of their ancestors each have just one child in the family, and none
+// of them is one of the two relatives. All of their DNA then reaches the two through the one copy
+// that this person passes on, so it doesn't matter where they got it.
+spec fn is_remote(family: [Parents], first: Int, second: Int, person: Int) -> Bool {
+  every ancestor in 0..family.size {
+    if descends_from(family, person, ancestor) {
+      children_of(family, ancestor) == 1 and ancestor != first and ancestor != second
+    }
+  }
+}
+
+spec fn children_of(tree: [Parents], person: Int) -> Int {
+  tree.count(parents => parents.father == person) + tree.count(parents => parents.mother == person)
+}
+
+spec fn have_common_ancestor(tree: [Parents], first: Int, second: Int) -> Bool {
+  any ancestor in 0..tree.size {
+    descends_from(tree, first, ancestor) and descends_from(tree, second, ancestor)
+  }
+}
+
+const unknown_parents = Parents { father: none, mother: none }
+
+// Whether parents come before their children.
+fn is_in_order(tree: [Parents]) -> Bool {
+  every child, parents in tree {
+    (parents.father is not some(father) or 0 <= father < child)
+      and (parents.mother is not some(mother) or 0 <= mother < child)
+  }
+}
+
+// `family` has just two relatives and their ancestors.
+pub fn without_remote_parents(family: [Parents], first: Int, second: Int) -> List<Parents> {
+  require is_in_order(family)
+
+  // Every remote ancestor loses their parents, and nobody else does, however far back they are.
+  claim result.size == family.size
+  claim every person, parents in result {
+    parents
+      == if is_remote(family, first, second, person) { unknown_parents } else { family[person] }
+  }
+
+  // Relatives are never turned into strangers.
+  claim if have_common_ancestor(family, first, second) {
+    have_common_ancestor(result, first, second)
+  }
+
+  children = child_counts(family)
+  var remote = List<Bool>(), kept = List<Parents>()
+  for person, parents in family {
+    invariant remote.size == person and kept.size == person
+    invariant every done in 0..person { remote[done] == is_remote(family, first, second, done) }
+    invariant every done in 0..person {
+      kept[done] == if remote[done] { unknown_parents } else { family[done] }
+    }
+
+    proof remote_by_parents(family, first, second, person)
+    remote.push(
+      children[person] == 1
+        and person != first
+        and person != second
+        and (parents.father is not some(father) or remote[father])
+        and (parents.mother is not some(mother) or remote[mother])
+    )
+
+    kept.push(if remote[person] { unknown_parents } else { parents })
+  }
+
+  proof relatives_stay_related(family, kept, first, second)
+
+  kept
+}
+
+fn child_counts(tree: [Parents]) -> List<Int> {
+  claim result.size == tree.size
+  claim every person, count in result { count == children_of(tree, person) }
+
+  var counts = List.filled(tree.size, 0)
+  for child, parents in tree {
+    invariant counts.size == tree.size
+    invariant every person, count in counts { count == children_of(tree[..child], person) }
+
+    if parents.father is some(father) { counts[father] += 1 }
+    if parents.mother is some(mother) { counts[mother] += 1 }
+  }
+
+  counts
+}
+
 // A graph with an edge from each child to each known parent.
 fn parent_graph(tree: [Parents]) -> graph.Graph {
   claim result.node_count == tree.size

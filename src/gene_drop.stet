@@ -7,34 +7,51 @@ import ./pedigree { Pedigree }
 import ./sharing { Shared }
 import ./strands { Pair, Strand }
 
-// Two relatives and their ancestors, who are all that a trial needs of the tree. The numbers here
-// index `members`, in which parents come before their children.
+// Two relatives and those of their ancestors whom a trial needs. The numbers here index
+// `members`, in which parents come before their children.
 pub type Family { members: List<Parents>, first: Int, second: Int }
 
+// Leaves out remote ancestors' parents, who would cost every trial time and change no true value.
 pub fn Family.of(tree: Pedigree, first: Int, second: Int) -> Family {
+  // Nothing else is left out of these two people's family.
+  claim before ancestry.without_remote_parents(family, one, other) {
+    last Family.with_every_ancestor(tree.parents, first, second) returned built
+      and identical(built, Family { members: family, first: one, second: other })
+  }
+
+  claim any ancestry.without_remote_parents(_, one, other) returned kept {
+    last Family.with_every_ancestor(kept, one, other) returned built and identical(result, built)
+  }
+
+  whole = Family.with_every_ancestor(tree.parents, first, second)
+  trimmed = ancestry.without_remote_parents(whole.members, whole.first, whole.second)
+  Family.with_every_ancestor(trimmed, whole.first, whole.second)
+}
+
+fn Family.with_every_ancestor(tree: [Parents], first: Int, second: Int) -> Family {
   // Only the numbers change: each member has the parents that they have in the tree.
   claim any ancestry.lineage(_, _) returned lineage {
     result.members.size == lineage.size
       and stands_for(result.first, first, lineage)
       and stands_for(result.second, second, lineage)
       and every member, parents in result.members {
-        stands_for(parents.father, tree.parents[lineage[member]].father, lineage)
-          and stands_for(parents.mother, tree.parents[lineage[member]].mother, lineage)
+        stands_for(parents.father, tree[lineage[member]].father, lineage)
+          and stands_for(parents.mother, tree[lineage[member]].mother, lineage)
       }
   }
 
-  people = ancestry.lineage(tree.parents, [first, second])
+  people = ancestry.lineage(tree, [first, second])
   var numbers = Map<Int, Int>(), members = List<Parents>()
   for index, person in people {
     invariant members.size == index
     invariant every listed, number in numbers { stands_for(number, listed, people) }
     invariant every member, known in members {
-      0 <= people[member] < tree.parents.size
-        and stands_for(known.father, tree.parents[people[member]].father, people)
-        and stands_for(known.mother, tree.parents[people[member]].mother, people)
+      0 <= people[member] < tree.size
+        and stands_for(known.father, tree[people[member]].father, people)
+        and stands_for(known.mother, tree[people[member]].mother, people)
     }
 
-    parents = tree.parents[person]
+    parents = tree[person]
     members.push(Parents {
       father: parents.father.map(father => renumbered(numbers, father)),
       mother: parents.mother.map(mother => renumbered(numbers, mother)),

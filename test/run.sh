@@ -78,7 +78,7 @@ write_cousins() {
       fill("george", generations - 2); fill("greta", generations - 2) }' > cousins
 }
 
-# Remote ancestors cost no trials any time, whether the tree has 768 people or 196,608. To drop genes
+# Remote ancestors add nothing to a trial's time, whether the tree has 768 people or 196,608. To drop genes
 # through all of the larger one would take hours.
 printf '%s\n' 2.86 2.69 2.23 2.15 2.04 1.92 1.87 1.68 1.66 1.81 1.58 \
   1.75 1.26 1.20 1.42 1.34 1.28 1.18 1.08 1.08 0.63 0.74 | awk '{ print NR, $0 }' > human
