@@ -99,3 +99,33 @@ for generations in 8 16; do
   timeout 60 "$PROGRAM" cousins human cleo dan --seed 1 --max-error 0.025 > out
   diff expected out
 done
+
+# A run that's stopped keeps its finished reports, in a file or a pipe. Dad's three need no more than
+# one batch each, and ann and bo's never ends.
+set -- --seed 1 --max-error 1e-9 --max-trials 1000000000000
+{
+  "$PROGRAM" siblings genome dad ann "$@"; echo
+  "$PROGRAM" siblings genome dad bo "$@"; echo
+  "$PROGRAM" siblings genome dad mom "$@"
+} > finished
+mkfifo pipe
+for signal in INT TERM HUP; do
+  for target in kept pipe; do
+    : > kept
+    if [ $target = pipe ]; then cat pipe > kept & fi
+    timeout 60 "$PROGRAM" siblings genome dad ann bo mom "$@" > $target &
+    run=$!
+    for _ in $(seq 200); do cmp -s finished kept && break; sleep 0.1; done
+    kill -s $signal $run
+    wait
+    diff finished kept || { echo "reports were lost after $signal, with output to $target"; exit 1; }
+  done
+done
+
+# Output that can't be written gives exit code 101, even if an estimate is withheld.
+for limit in 1 1e-9; do
+  code=0
+  "$PROGRAM" siblings genome ann bo dad --seed 1 --max-error $limit --max-trials 100 \
+    > /dev/full 2> err || code=$?
+  [ $code = 101 ] || { echo "lost output gave exit code $code with a limit of $limit"; exit 1; }
+done
