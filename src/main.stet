@@ -4,7 +4,7 @@
 import cli
 import io
 import printf
-import system
+import system { Stdout }
 import ./dna_test { GivenCuts, GivenMinSegment, GivenPercentiles }
 import ./estimates { ErrorLimit }
 import ./gene_drop { Family }
@@ -60,6 +60,12 @@ spec fn is_nothing_withheld() -> Bool {
   every report.findings(_, _, sample, limit) returned _ { sampler.withholds_nothing(sample, limit) }
 }
 
+// Whether every report so far was printed whole, and nothing that was printed is still in a buffer.
+spec fn is_each_report_written() -> Bool {
+  (after compare returned comparison { Console.print(comparison.text.trim_end()) called })
+    and after Console.print(_) returned _ { Stdout.flush returned :done }
+}
+
 // Prints a report for each pair, and returns whether every estimate could be shown.
 fn compare_all(options: Options) -> Bool {
   claim if succeeds { result == is_nothing_withheld() }
@@ -77,6 +83,10 @@ fn compare_all(options: Options) -> Bool {
   // No warning comes with a refusal, or after a pair has been compared.
   claim if fails { warn never called }
   claim before warn(_) { compare never called }
+
+  // Each report has left the program before the next pair's trials start, and before it succeeds.
+  claim before compare(_, _, _, _, _) { is_each_report_written() }
+  claim if succeeds { is_each_report_written() }
 
   tree_text = io.read_text(options.tree.path())
   tree = pedigree.read(tree_text) catch problem {
