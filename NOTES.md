@@ -27,6 +27,7 @@ None.
 14. A warning never changes a report or an exit code.
 15. Anyone who could change what a pair shares still counts, however far back they are.
 16. A remote ancestor's parents make no difference to a report, and add nothing to a trial's time.
+17. If I stop a run, I keep the reports that it had finished.
 
 ## Other rules
 - The error limit is absolute, in each estimate's own unit. The count of segments is then usually the
@@ -74,6 +75,8 @@ None.
 - Each pair is sampled by itself. Its results don't depend on the other names, on the order of the
   tree's lines or on people who aren't its ancestors. They do depend on which of the two is named
   first, and on the order of the chromosomes.
+- A run ends at the first report that can't be written, with exit code 101 even if an estimate was withheld.
+  If a pipe's reader has gone, as after `| head`, it ends quietly by SIGPIPE.
 - The whole tree is checked, even the parts that the chosen relatives don't descend from. If there
   are several loops, one is shown.
 - A line may end with LF, CR LF or CR, and a byte order mark at the start of any line is ignored.

@@ -19,7 +19,8 @@ random patchwork of each parent's pair, and the two relatives are compared.
     Their mean length (morgans)   0.216545  0.000061
     Chance of sharing any DNA     1.000000  0.000010
 
-Name more than two relatives to get a table for each pair.
+Name more than two relatives to get a table for each pair. Each is written out before the next pair's trials
+start, even to a file or a pipe, so if you stop a run you keep the reports that it had finished.
 
 - A **standard deviation** says how much the line above it varies from one real pair of such
   relatives to another. A **standard error** is the uncertainty from running only so many trials.
@@ -171,6 +172,8 @@ These are proved about the report:
   with no row to withhold. That it ends after the first such batch is only tested.
 - If the inputs are accepted and the output can be written, the exit code is 3 if any table withholds an
   estimate, and otherwise 0. That every pair gets a report is only tested.
+- Each report is printed whole, and the output's buffer is written out, before the next pair's trials start.
+  That a file or a pipe then has it after a signal is only tested, and so is exit code 101.
 - No warning comes with a refusal, or after a pair has been compared. Which warnings a file gets is only
   tested.
 

@@ -4,7 +4,7 @@
 import cli
 import io
 import printf
-import system { Stdout }
+import system { FsError, Stdout }
 import ./dna_test { GivenCuts, GivenMinSegment, GivenPercentiles }
 import ./estimates { ErrorLimit }
 import ./gene_drop { Family }
@@ -17,6 +17,7 @@ import ./sampler { Settings, TrialLimit }
 const exit_refused = 1
 const exit_unreadable = 2  // The same as for a wrong command line.
 const exit_withheld = 3
+const exit_unwritable = 101
 
 type Names = List<Text>
   where it.size >= 2 and Set.of(it).size == it.size, "needs two or more names, all different"
@@ -52,6 +53,8 @@ fn Options.unit(self) -> LengthUnit {
 // A mistake in a file, or a name that isn't in it.
 data Refusal { file: Text, reason: Text }
 
+data LostOutput { reason: FsError }
+
 data Relative { name: Text, number: Int }
 data Comparison { text: Text, is_all_shown: Bool }
 
@@ -81,7 +84,7 @@ fn compare_all(options: Options) -> Bool {
   }
 
   // No warning comes with a refusal, or after a pair has been compared.
-  claim if fails { warn never called }
+  claim if fails { fails LostOutput(_) or warn never called }
   claim before warn(_) { compare never called }
 
   // Each report has left the program before the next pair's trials start, and before it succeeds.
@@ -117,6 +120,9 @@ fn compare_all(options: Options) -> Bool {
       comparison = compare(tree, chromosomes, first, relatives[later], settings)
       if (index, later) != (0, 1) { Console.print("") }
       Console.print(comparison.text.trim_end())
+
+      // What's still in the buffer would be lost if the run were stopped.
+      if Stdout.flush() is :failed(reason) { fail LostOutput { reason } }
       if not comparison.is_all_shown { is_all_shown = false }
     }
   }
@@ -191,6 +197,8 @@ fn main() -> u8 {
     return match e {
       Refusal(refusal) => report_error(exit_refused, "{refusal.file}: {refusal.reason}")
       io.Error(reason) => report_error(exit_unreadable, reason.unquoted())
+      LostOutput(lost) =>
+        report_error(exit_unwritable, "the report can't be written: {lost.reason}")
     }
   }
 
