@@ -641,7 +641,7 @@ test "a chromosome that's shorter than the least segment drops out for a parent"
 }
 
 test "a least segment that rounds to 0 changes nothing" with scenarios {
-  length = each("0", "0.0000000004")
+  length = each("0", "0.0000000004", "-0", "-0.00e-400", "-0E999", "1e-400")
   with_tool(() => {
     command = "tree lengths ann bo dad mom --seed 1 --max-error 0.05"
     expect run_command("{command} --min-segment {length}") == run_command(command)
@@ -1105,6 +1105,42 @@ test "the switch takes no value, and lets no negative length through" with scena
     expect run_command(
       "tree lengths ann bo --seed 1 --max-error 5 --centimorgans --min-segment -1e-323"
     ) == refusal(2, "--min-segment: can't be negative (see --help)")
+  })
+}
+
+const negative_segment = "--min-segment: can't be negative (see --help)"
+const long_segment = "--min-segment is longer than every chromosome"
+const long_cut = "--bands has a cut above the whole genome's length"
+
+test "a negative least segment is refused, however small or large it is" with scenarios {
+  length = each("-1e-400", "-0.001E-99999999999999999999", "-1e999")
+  unit = each("", " --centimorgans")
+  with_tool(() => {
+    expect run_command("tree lengths ann bo --seed 1 --max-error 1 --min-segment {length}{unit}")
+      == refusal(2, negative_segment)
+  })
+}
+
+test "a length is refused as too long, however large it is" with scenarios {
+  length = each("1e300", "1e309", "1e999", "1e99999999999999999999")
+  (option, mistake) =
+    each(("--min-segment ", long_segment), ("--bands ", long_cut), ("--bands 80,", long_cut))
+
+  with_tool(() => {
+    command = "tree lengths ann bo --seed 1 --max-error 1 {option}{length}"
+    expect run_command(command) == too_long(mistake)
+    expect run_command("{command} --centimorgans") == refusal(1, "lengths: {mistake}")
+  })
+}
+
+test "a huge cut rises above a lower one, and no lower one can follow it" with scenarios {
+  unit = each("", " --centimorgans")
+  with_tool(() => {
+    command = "tree lengths ann bo --seed 1 --max-error 1{unit} --bands"
+    expect run_command("{command} 1e300,1e999").exit_code == 1
+    expect run_command("{command} 1e999,1e300").exit_code == 2
+    expect run_command("{command} 1e999,1").exit_code == 2
+    expect run_command("{command} 1,inf").exit_code == 2
   })
 }
 
