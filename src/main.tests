@@ -1144,6 +1144,43 @@ test "a huge cut rises above a lower one, and no lower one can follow it" with s
   })
 }
 
+type Power = Int where -1000 <= it <= 1000
+
+// Ways to write a digit times a power of ten: with an exponent, in full, and with one that's large
+// but cancels out.
+fn spellings_of(digit: Int, power: Power) -> List<Text> {
+  zeros = "0".repeat(power.abs())
+  in_full = if power >= 0 { "{digit}{zeros}" } else { ".{zeros[1..]}{digit}" }
+  ["{digit}e{power}", in_full, "0.{"0".repeat(499)}{digit}E{power + 500}"]
+}
+
+// The right answers come from the digit and the power, and no F64 is involved.
+test "a length is judged by the number that's written, whatever its size and form" (
+  is_signed: Bool,
+  pick: u8,
+  power: Power,
+  unit: LengthUnit,
+) with scenarios {
+  digit = [1, 9, 0][Int(pick) % 3]
+  power_in_morgans = if unit == :morgans { Int(power) } else { power - 2 }
+  is_negative = is_signed and digit > 0
+  is_too_long = digit > 0 and power_in_morgans >= if digit == 1 { 1 } else { 0 }
+  rounds_to_zero = digit == 0 or power_in_morgans < if digit == 1 { -9 } else { -10 }
+
+  switch = if unit == :morgans { "" } else { " --centimorgans" }
+  command = "tree lengths dad mom --seed 1 --max-error 1{switch}"
+  with_tool(() => {
+    for spelling in spellings_of(digit, power) {
+      length = if is_signed { "-{spelling}" } else { copy spelling }
+      least = run_command("{command} --min-segment {length}")
+      expect least.exit_code == if is_negative { 2 } else if is_too_long { 1 } else { 0 }
+      expect least.stderr.contains(negative_segment) == is_negative
+      expect run_command("{command} --bands {length}").exit_code
+        == if is_negative or rounds_to_zero { 2 } else if is_too_long { 1 } else { 0 }
+    }
+  })
+}
+
 test "the switch works wherever it stands" with scenarios {
   with_tool(() => {
     (start, options) = ("ann bo --seed 1 --max-error 5", "--min-segment 7 --bands 80,100")
