@@ -87,7 +87,8 @@ None.
   every place exact, and refuses lengths that were given in base pairs.
 - A length in centimorgans is read as the same digits would be in morgans, with the point two places to
   the left, so even one that's halfway between two billionths rounds the same way. Cuts have to rise and
-  be above 0 once they're rounded, or the exit code is 2.
+  be above 0 once they're rounded, or the exit code is 2. Two cuts above 1e300 may get that even if they rise.
+- `-0` and `1e-400` are a least segment of 0. `inf` and `nan` aren't lengths, and get exit code 2.
 - A least segment or a cut that's too long for the genome gets exit code 1, however large it is. That's
   checked after the files and the names, and the least segment is checked first. The message names the
   option. Only without `--centimorgans` does it go on to say to divide by 100 or to use that switch.

@@ -193,6 +193,8 @@ The tests also cover:
   seven people, and that cousins get the same report with 768 people in their tree as with 196,608.
 - That a length is rounded to the same billionth of a morgan in either unit, on generated lengths and
   ones that are halfway between two. That in cM just the lengths and their errors are 100 times as large.
+- That a least segment or a cut is accepted or refused by the number that's written, on generated lengths
+  of either sign from 1e-1000 to 1e1000.
 - That a percentile is the total that its definition gives, on generated totals.
 - That a parent who's named is never read as unknown, wherever a `#` is on the line.
 - That a stand-in for an unknown parent gets its warning, and that the report and the exit code are what

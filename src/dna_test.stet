@@ -5,7 +5,7 @@ import ./genome { Genome, Length }
 import ./lengths { GivenLength, LengthUnit }
 
 // The value of --min-segment.
-pub type GivenMinSegment = GivenLength where it.number >= 0.0, "can't be negative"
+pub type GivenMinSegment = GivenLength where not it.is_negative(), "can't be negative"
 
 // The value of --percentiles.
 pub type GivenPercentiles { pub readonly rising: List<Percentile> }

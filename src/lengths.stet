@@ -7,7 +7,7 @@ pub table LengthUnit | symbol: Str | per_morgan: F64 {
 }
 
 // A length as it was written, before its unit is known. It may be too long for any genome.
-pub type GivenLength { written: Text, pub readonly number: F64, hundredth: F64 }
+pub type GivenLength { written: Text, number: F64, hundredth: F64 }
 
 pub const zero = GivenLength { written: "0", number: 0.0, hundredth: 0.0 }
 
@@ -19,9 +19,25 @@ pub GivenLength is FromText {
   misfit = "has to be a number, such as 0.5 or 1e-8"
 
   fn read(text: Str) -> GivenLength? {
-    number = try text.to_float()
-    GivenLength { written: text, number, hundredth: try with_point_moved_left(text).to_float() }
+    number = try nearest_float(text)
+    GivenLength { written: text, number, hundredth: try nearest_float(with_point_moved_left(text)) }
   }
+}
+
+// A number that's too large for an F64 is still a number, and becomes an infinity.
+fn nearest_float(number: Str) -> F64? {
+  number.parse_float() catch problem {
+    if problem is not :too_large { return none }
+    if number.starts_with("-") { -F64.infinity() } else { F64.infinity() }
+  }
+}
+
+const leading_zeros = ascii_set("0.")
+
+// This goes by the digits, since -1e-400 and -0 have the same F64.
+pub fn GivenLength.is_negative(self) -> Bool {
+  rest = @written.strip_prefix("-") else return false
+  rest.get(rest.skip(0, leading_zeros)) is some('1'..='9')
 }
 
 pub fn GivenLength.to_morgans(self, unit: LengthUnit) -> F64 {

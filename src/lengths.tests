@@ -11,18 +11,22 @@ test "centimorgans are rounded to 0.0000001" {
   expect given("0.00000006").rounded(:centimorgans) == 1
   expect given("215.0000001").rounded(:centimorgans) == 2_150_000_001
   expect given("-250").rounded(:centimorgans) == -2_500_000_000
-  expect given("1e308").rounded(:centimorgans) is none
+  expect given(each("1e308", "1e400")).rounded(:centimorgans) is none
   expect given("1e-99999999999999999999").rounded(:centimorgans) == 0
 }
 
 test "what isn't a number isn't a length" {
-  expect GivenLength.read(each("", ".", "+", "e1", "--7", "7..", "7cM", "nan", "inf", "1e400"))
+  expect GivenLength.read(each("", ".", "+", "e1", "--7", "7..", "7cM", "nan", "inf", "-inf"))
     is none
 }
 
 test "any text that's a number is a length" (picks: List<u8>) {
   text = picks.map(pick => "{Char("0019.e+-"[Int(pick) % 8])}").first_items(6).join("")
-  expect (GivenLength.read(text) is none) == (text.to_float() is none)
+  if GivenLength.read(text) is none {
+    expect text.parse_float() fails :malformed
+  } else if text.to_float() is none {
+    expect text.parse_float() fails :too_large
+  }
 }
 
 // Writes the length in both units, with more digits after its last billionth of a morgan.
