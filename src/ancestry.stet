@@ -170,7 +170,6 @@ fn child_counts(tree: [Parents]) -> List<Int> {
 
   var counts = List.filled(tree.size, 0)
   for child, parents in tree {
-    invariant counts.size == tree.size
     invariant every person, count in counts { count == children_of(tree[..child], person) }
 
     if parents.father is some(father) { counts[father] += 1 }

@@ -132,29 +132,14 @@ proof fn lines_still_meet(
 
   remote_by_parents(family, first, second, ancestor)
   if is_remote(family, first, second, ancestor) {
-    child = one[one.size - 2]
-    only_child(family, ancestor, child, other[other.size - 2])
-    lines_still_meet(
-      family,
-      kept,
-      first,
-      second,
-      one[..one.size - 1],
-      other[..other.size - 1],
-      child,
-    )
+    (shorter, other_shorter) = (one[..one.size - 1], other[..other.size - 1])
+    lines_still_meet(family, kept, first, second, shorter, other_shorter, one[one.size - 2])
   } else {
     none_below_is_remote(family, first, second, one, 0)
     none_below_is_remote(family, first, second, other, 0)
     line_shows_descent(kept, one)
     line_shows_descent(kept, other)
   }
-}
-
-proof fn only_child(tree: [Parents], parent: Int, one: Int, other: Int) {
-  require 0 <= one < tree.size, 0 <= other < tree.size
-  require children_of(tree, parent) == 1, tree[one].has(parent), tree[other].has(parent)
-  claim one == other
 }
 
 proof fn none_below_is_remote(family: [Parents], first: Int, second: Int, line: [Int], from: Int) {
