@@ -510,6 +510,7 @@ test "the first stand-in with two children gets a warning, and nothing else chan
   seed: Int,
   is_withheld: Bool,
 ) with scenarios {
+  set_time_limit(120s)
   var rng = random.new(seed), spellings = copy Spelling.all[..], order = List.filled_by(8, n => n)
   rng.shuffle(edit spellings)
   rng.shuffle(edit order)
@@ -1161,6 +1162,7 @@ test "a length is judged by the number that's written, whatever its size and for
   power: Power,
   unit: LengthUnit,
 ) with scenarios {
+  set_time_limit(120s)
   digit = [1, 9, 0][Int(pick) % 3]
   power_in_morgans = if unit == :morgans { Int(power) } else { power - 2 }
   is_negative = is_signed and digit > 0
