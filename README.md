@@ -185,10 +185,9 @@ The tests also cover:
 - The gene drop as a whole, against the textbook's values for well-known relatives, and against an
   exact model on generated trees, including inbred ones.
 - That a seed gives the same output again, on one core or several, and that no trial is run twice.
-- That reports without the three options for a DNA test are as they were before those were added, and
-  that the options don't change what's inherited.
-- That reports without `--centimorgans` are as they were before it was added. Neither of these holds for a
-  pair with a remote ancestor whose parent is named.
+- That the three options for a DNA test don't change what's inherited.
+- That reports without those options or `--centimorgans` are as they were before each was added, unless the
+  pair has a remote ancestor whose parent is named.
 - That leaving out remote ancestors' parents changes no true value, by the exact model on generated trees of
   seven people, and that cousins get the same report with 768 people in their tree as with 196,608.
 - That a length is rounded to the same billionth of a morgan in either unit, on generated lengths and
