@@ -4,7 +4,28 @@ import server/scenarios { CommandResult, run_command, write_file }
 import ./ancestry { Parents }
 
 const tree_file = "ann dad mom\nbo dad mom\ndad\nmom\n"
+const ann_and_bob = "dad\nmum\nann dad mum\nbob dad mum\n"
+const father_and_son = "dad\nson dad ?\n"
 const chromosome_file = "1 2\n2 0.5\n"
+const short_chromosomes = "1 1\n2 0.5\n"
+
+// Runs `kinship tree lengths ARGUMENTS`, where those two files hold these texts.
+fn kinship(arguments: Str, tree: Str = tree_file, lengths: Str = chromosome_file) -> CommandResult {
+  run_line("tree lengths {arguments}", tree, lengths)
+}
+
+// The same for a whole command line, which has to name the files itself.
+fn run_line(
+  command_line: Str,
+  tree: Str = tree_file,
+  lengths: Str = chromosome_file,
+  lengths_name: Str = "lengths",
+) -> CommandResult {
+  files = [("tree", tree.bytes), (lengths_name, lengths.bytes)]
+  var outcome = CommandResult {}
+  scenarios.run(main, autostart: false, files: files, () => { outcome = run_command(command_line) })
+  outcome
+}
 
 fn with_tool(scene: fn()) {
   files = [("tree", tree_file.bytes), ("lengths", chromosome_file.bytes)]
@@ -17,6 +38,9 @@ fn refusal(exit_code: u8, message: Str) -> CommandResult {
 
 const advice =
   "some estimates are withheld as too uncertain. To see them, raise --max-trials or --max-error"
+
+// How a run ends if it prints this, and some estimate in it is withheld.
+fn withheld(stdout: Str) -> CommandResult { CommandResult { ..refusal(3, advice), stdout } }
 
 // This also pins what seed 1 gives, so that a change can't quietly alter anyone's saved results.
 test "an estimate that's too uncertain is withheld, and the others are shown" with scenarios {
@@ -34,10 +58,7 @@ test "an estimate that's too uncertain is withheld, and the others are shown" wi
 
     """
 
-  with_tool(() => {
-    expect run_command("tree lengths ann bo --seed 1 --max-error 0.01 --max-trials 2000")
-      == CommandResult { ..refusal(3, advice), stdout }
-  })
+  expect kinship("ann bo --seed 1 --max-error 0.01 --max-trials 2000") == withheld(stdout)
 }
 
 // The parents of k are brother and sister.
@@ -63,11 +84,8 @@ test "what an inbred child is certain to share with a parent is exact" with scen
 
     """
 
-  with_tool(() => {
-    write_file("tree", inbred_tree)
-    write_file("lengths", human_chromosomes)
-    expect run_command("tree lengths a k --seed 1 --max-error 0.001") == CommandResult { stdout }
-  })
+  expect kinship("a k --seed 1 --max-error 0.001", inbred_tree, human_chromosomes)
+    == CommandResult { stdout }
 }
 
 test "the fraction that an inbred child shares with a parent can still be withheld" with scenarios {
@@ -85,12 +103,9 @@ test "the fraction that an inbred child shares with a parent can still be withhe
 
     """
 
-  with_tool(() => {
-    write_file("tree", "dad\nmum\ngirl dad mum\nkid dad girl\n")
-    write_file("lengths", "1 1\n2 0.5\n")
-    expect run_command("tree lengths kid dad --seed 1 --max-error 0.001 --max-trials 100")
-      == CommandResult { ..refusal(3, advice), stdout }
-  })
+  tree = "dad\nmum\ngirl dad mum\nkid dad girl\n"
+  expect kinship("kid dad --seed 1 --max-error 0.001 --max-trials 100", tree, short_chromosomes)
+    == withheld(stdout)
 }
 
 test "nothing is exact for a grandparent, even through both parents" with scenarios {
@@ -108,11 +123,8 @@ test "nothing is exact for a grandparent, even through both parents" with scenar
 
     """
 
-  with_tool(() => {
-    write_file("tree", inbred_tree)
-    write_file("lengths", "1 1\n2 0.5\n")
-    expect run_command("tree lengths g k --seed 1 --max-error 0.05") == CommandResult { stdout }
-  })
+  expect kinship("g k --seed 1 --max-error 0.05", inbred_tree, short_chromosomes)
+    == CommandResult { stdout }
 }
 
 test "each pair gets the report that it would get alone" with scenarios {
@@ -318,12 +330,8 @@ test "a # that can't be a parent's name still starts a comment" with scenarios {
 
     """
 
-  with_tool(() => {
-    write_file("tree", tree)
-    write_file("lengths", "1 1.5 #long\n#2 0.9\n3 0.5\n")
-    expect run_command("tree lengths dad twin#2 --seed 1 --max-error 0.01")
-      == CommandResult { stdout }
-  })
+  expect kinship("dad twin#2 --seed 1 --max-error 0.01", tree, "1 1.5 #long\n#2 0.9\n3 0.5\n")
+    == CommandResult { stdout }
 }
 
 fn length_warning(line: Int) -> Text {
@@ -351,12 +359,8 @@ test "lengths that look like centimorgans are used, with a warning" with scenari
 
     """
 
-  with_tool(() => {
-    write_file("tree", "dad\nson dad ?\n")
-    write_file("lengths", "21 63\n22 74\n")
-    expect run_command("tree lengths dad son --seed 1 --max-error 0.01")
-      == CommandResult { stdout, stderr: length_warning(1) }
-  })
+  expect kinship("dad son --seed 1 --max-error 0.01", father_and_son, "21 63\n22 74\n")
+    == CommandResult { stdout, stderr: length_warning(1) }
 }
 
 test "a sex chromosome is used like any other, with a warning" with scenarios {
@@ -374,12 +378,8 @@ test "a sex chromosome is used like any other, with a warning" with scenarios {
 
     """
 
-  with_tool(() => {
-    write_file("tree", "dad\nson dad ?\n")
-    write_file("lengths", "chr1 2.86\nchrX 1.8\n")
-    expect run_command("tree lengths son dad --seed 1 --max-error 0.01")
-      == CommandResult { stdout, stderr: name_warning(2, "chrX") }
-  })
+  expect kinship("son dad --seed 1 --max-error 0.01", father_and_son, "chr1 2.86\nchrX 1.8\n")
+    == CommandResult { stdout, stderr: name_warning(2, "chrX") }
 }
 
 const suspect_chromosomes = "# a map\nY 1\nX 21\n1 22\n"
@@ -439,12 +439,9 @@ test "a stand-in for an unknown parent is taken as a person, with a warning" wit
 
     """
 
-  with_tool(() => {
-    write_file("tree", "a unknown m\nb unknown n\nm\nn\nunknown\n")
-    write_file("lengths", "1 1\n2 0.5\n")
-    expect run_command("tree lengths a b --seed 1 --max-error 0.05")
-      == CommandResult { stdout, stderr: stand_in_warning(5, "unknown") }
-  })
+  tree = "a unknown m\nb unknown n\nm\nn\nunknown\n"
+  expect kinship("a b --seed 1 --max-error 0.05", tree, short_chromosomes)
+    == CommandResult { stdout, stderr: stand_in_warning(5, "unknown") }
 }
 
 test "a father named 0 makes full siblings, with a warning" with scenarios {
@@ -462,12 +459,9 @@ test "a father named 0 makes full siblings, with a warning" with scenarios {
 
     """
 
-  with_tool(() => {
-    write_file("tree", "0\nmum\nann 0 mum\nbob 0 mum\n")
-    write_file("lengths", "1 1\n2 0.5\n")
-    expect run_command("tree lengths ann bob --seed 2 --max-error 0.05")
-      == CommandResult { stdout, stderr: stand_in_warning(1, "0") }
-  })
+  tree = "0\nmum\nann 0 mum\nbob 0 mum\n"
+  expect kinship("ann bob --seed 2 --max-error 0.05", tree, short_chromosomes)
+    == CommandResult { stdout, stderr: stand_in_warning(1, "0") }
 }
 
 // Stand-ins for an unknown parent, and names that are only like one.
@@ -591,11 +585,9 @@ test "remote ancestors' parents are left out, but inbreeding above a common ance
     """
 
   tree = "a x ?\nb y ?\nx top xm\ny top ym\ntop tf tm\ntf old ?\ntm old ?\n"
-  with_tool(() => {
-    write_file("tree", tree + filled_in("xm", 2) + filled_in("ym", 2) + filled_in("old", 2))
-    write_file("lengths", "1 1\n2 0.5\n")
-    expect run_command("tree lengths a b --seed 3 --max-error 0.01") == CommandResult { stdout }
-  })
+  ancestors = filled_in("xm", 2) + filled_in("ym", 2) + filled_in("old", 2)
+  expect kinship("a b --seed 3 --max-error 0.01", tree + ancestors, short_chromosomes)
+    == CommandResult { stdout }
 }
 
 test "one of the pair isn't remote, even with just one child" with scenarios {
@@ -613,11 +605,8 @@ test "one of the pair isn't remote, even with just one child" with scenarios {
 
     """
 
-  with_tool(() => {
-    write_file("tree", filled_in("k", 4))
-    write_file("lengths", "1 1\n2 0.5\n")
-    expect run_command("tree lengths k kfm --seed 4 --max-error 0.01") == CommandResult { stdout }
-  })
+  expect kinship("k kfm --seed 4 --max-error 0.01", filled_in("k", 4), short_chromosomes)
+    == CommandResult { stdout }
 }
 
 test "a chromosome that's shorter than the least segment drops out for a parent" with scenarios {
@@ -635,10 +624,7 @@ test "a chromosome that's shorter than the least segment drops out for a parent"
 
     """
 
-  with_tool(() => {
-    expect run_command("tree lengths ann dad --seed 1 --max-error 0.01 --min-segment 2.0")
-      == CommandResult { stdout }
-  })
+  expect kinship("ann dad --seed 1 --max-error 0.01 --min-segment 2.0") == CommandResult { stdout }
 }
 
 test "a least segment that rounds to 0 changes nothing" with scenarios {
@@ -698,13 +684,9 @@ test "a band that's impossible for fourth cousins still has an error" with scena
   var tree = "g\nh\na0 g h\nb0 g h\n"
   for n in 0..4 { tree.add("a{n + 1} a{n} ?\nb{n + 1} b{n} ?\n") }
 
-  with_tool(() => {
-    write_file("tree", tree)
-    write_file("lengths", human_chromosomes)
-    options = "--min-segment 0.07 --bands 0.05,0.07,0.3"
-    expect run_command("tree lengths a4 b4 --seed 1 --max-error 0.05 {options}")
-      == CommandResult { stdout }
-  })
+  options = "--min-segment 0.07 --bands 0.05,0.07,0.3"
+  expect kinship("a4 b4 --seed 1 --max-error 0.05 {options}", tree, human_chromosomes)
+    == CommandResult { stdout }
 }
 
 test "a whole chromosome can be exactly the least segment, and exactly on a cut" with scenarios {
@@ -725,13 +707,9 @@ test "a whole chromosome can be exactly the least segment, and exactly on a cut"
 
     """
 
-  with_tool(() => {
-    write_file("tree", "dad\nmum\nann dad mum\nbob dad mum\n")
-    write_file("lengths", "1 1\n2 0.5\n")
-    options = "--min-segment 0.5 --bands 0.5,1.5"
-    expect run_command("tree lengths ann bob --seed 2 --max-error 0.05 {options}")
-      == CommandResult { stdout }
-  })
+  options = "--min-segment 0.5 --bands 0.5,1.5"
+  expect kinship("ann bob --seed 2 --max-error 0.05 {options}", ann_and_bob, short_chromosomes)
+    == CommandResult { stdout }
 }
 
 test "a band keeps the sampling going, and is withheld if the trials run out" with scenarios {
@@ -752,15 +730,10 @@ test "a band keeps the sampling going, and is withheld if the trials run out" wi
 
     """
 
-  with_tool(() => {
-    write_file("tree", inbred_tree)
-    write_file("lengths", "1 0.3\n")
-    command = "tree lengths g k --seed 1 --max-error 0.0145 --min-segment 0 --bands 0.1,0.3"
-    expect run_command("{command} --max-trials 1000")
-      == CommandResult { ..refusal(3, advice), stdout }
-    longer = run_command(command)
-    expect longer.exit_code == 0 and longer.stdout.starts_with("g and k, from 2,000 trials\n")
-  })
+  command = "g k --seed 1 --max-error 0.0145 --min-segment 0 --bands 0.1,0.3"
+  expect kinship("{command} --max-trials 1000", inbred_tree, "1 0.3\n") == withheld(stdout)
+  longer = kinship(command, inbred_tree, "1 0.3\n")
+  expect longer.exit_code == 0 and longer.stdout.starts_with("g and k, from 2,000 trials\n")
 }
 
 test "a cut above the genome's length is refused for anyone, with no warning" with scenarios {
@@ -798,13 +771,10 @@ test "the percentiles and the bands are exact for a parent and child" with scena
 
     """
 
-  with_tool(() => {
-    write_file("tree", "dad\nson dad ?\n")
-    write_file("lengths", "1 1.5\n2 0.5\n3 0.499999999\n4 0.000000001\n")
-    options = "--min-segment 0.50 --bands 1,2.0,2.5 --percentiles 2.5,50"
-    expect run_command("tree lengths dad son --seed 1 --max-error 0.01 {options}")
-      == CommandResult { stdout }
-  })
+  options = "--min-segment 0.50 --bands 1,2.0,2.5 --percentiles 2.5,50"
+  lengths = "1 1.5\n2 0.5\n3 0.499999999\n4 0.000000001\n"
+  expect kinship("dad son --seed 1 --max-error 0.01 {options}", father_and_son, lengths)
+    == CommandResult { stdout }
 }
 
 test "the percentiles and the bands are exact for an inbred child too" with scenarios {
@@ -826,13 +796,9 @@ test "the percentiles and the bands are exact for an inbred child too" with scen
 
     """
 
-  with_tool(() => {
-    write_file("tree", inbred_tree)
-    write_file("lengths", "1 1\n2 0.25\n")
-    options = "--min-segment 1 --percentiles 0.1,99.9 --bands 1"
-    expect run_command("tree lengths k a --seed 1 --max-error 0.05 {options}")
-      == CommandResult { stdout }
-  })
+  options = "--min-segment 1 --percentiles 0.1,99.9 --bands 1"
+  expect kinship("k a --seed 1 --max-error 0.05 {options}", inbred_tree, "1 1\n2 0.25\n")
+    == CommandResult { stdout }
 }
 
 test "a percentile keeps the sampling going, and is withheld if the trials run out" with scenarios {
@@ -896,13 +862,10 @@ test "what a parent and child share is exact in centimorgans too" with scenarios
 
     """
 
-  with_tool(() => {
-    write_file("tree", "dad\nson dad ?\n")
-    write_file("lengths", "1 1.5\n2 0.07\n3 0.069999999\n4 0.58\n")
-    options = "--centimorgans --min-segment 7.0 --percentiles 2.5,50 --bands 57,215,215.0000001"
-    expect run_command("tree lengths dad son --seed 1 --max-error 0.01 {options}")
-      == CommandResult { stdout }
-  })
+  options = "--centimorgans --min-segment 7.0 --percentiles 2.5,50 --bands 57,215,215.0000001"
+  lengths = "1 1.5\n2 0.07\n3 0.069999999\n4 0.58\n"
+  expect kinship("dad son --seed 1 --max-error 0.01 {options}", father_and_son, lengths)
+    == CommandResult { stdout }
 }
 
 const cousins_tree = "g\nh\na0 g h\nb0 g h\na1 a0 ?\nb1 b0 ?\na2 a1 ?\nb2 b1 ?\na3 a2 ?\nb3 b2 ?\n"
@@ -925,13 +888,9 @@ test "third cousins can be compared with a test in its own unit" with scenarios 
 
     """
 
-  with_tool(() => {
-    write_file("tree", cousins_tree)
-    write_file("lengths", human_chromosomes)
-    options = "--min-segment 7 --bands 80,100 --centimorgans"
-    expect run_command("tree lengths a3 b3 --seed 1 --max-error 5 {options}")
-      == CommandResult { stdout }
-  })
+  options = "--min-segment 7 --bands 80,100 --centimorgans"
+  expect kinship("a3 b3 --seed 1 --max-error 5 {options}", cousins_tree, human_chromosomes)
+    == CommandResult { stdout }
 }
 
 test "the switch alone changes the lengths and their labels" with scenarios {
@@ -949,13 +908,8 @@ test "the switch alone changes the lengths and their labels" with scenarios {
 
     """
 
-  with_tool(() => {
-    write_file("tree", cousins_tree)
-    write_file("lengths", human_chromosomes)
-    options = "--max-trials 100"
-    expect run_command("tree lengths a1 b1 --centimorgans --seed 3 --max-error 50 {options}")
-      == CommandResult { stdout }
-  })
+  options = "--centimorgans --seed 3 --max-error 50 --max-trials 100"
+  expect kinship("a1 b1 {options}", cousins_tree, human_chromosomes) == CommandResult { stdout }
 }
 
 test "a whole chromosome can be exactly the least segment and on a cut, in centimorgans"
@@ -977,13 +931,9 @@ test "a whole chromosome can be exactly the least segment and on a cut, in centi
 
     """
 
-  with_tool(() => {
-    write_file("tree", "dad\nmum\nann dad mum\nbob dad mum\n")
-    write_file("lengths", "1 1\n2 0.5\n")
-    options = "--min-segment 50 --centimorgans --bands 50,150"
-    expect run_command("tree lengths ann bob --seed 2 --max-error 4 {options}")
-      == CommandResult { stdout }
-  })
+  options = "--min-segment 50 --centimorgans --bands 50,150"
+  expect kinship("ann bob --seed 2 --max-error 4 {options}", ann_and_bob, short_chromosomes)
+    == CommandResult { stdout }
 }
 
 test "a withheld length shows its error in centimorgans" with scenarios {
@@ -1001,13 +951,9 @@ test "a withheld length shows its error in centimorgans" with scenarios {
 
     """
 
-  with_tool(() => {
-    write_file("tree", "dad\nmum\nann dad mum\nbob dad mum\n")
-    write_file("lengths", "1 1\n2 0.5\n")
-    options = "--max-trials 100 --centimorgans"
-    expect run_command("tree lengths ann bob --seed 2 --max-error 0.0001 {options}")
-      == CommandResult { ..refusal(3, advice), stdout }
-  })
+  options = "--max-trials 100 --centimorgans"
+  expect kinship("ann bob --seed 2 --max-error 0.0001 {options}", ann_and_bob, short_chromosomes)
+    == withheld(stdout)
 }
 
 test "with the switch, the chromosome file is still in morgans, and gets its warning"
@@ -1026,13 +972,9 @@ test "with the switch, the chromosome file is still in morgans, and gets its war
 
     """
 
-  with_tool(() => {
-    write_file("tree", "dad\nson dad ?\n")
-    write_file("lengths", "21 63\n22 0.74\n")
-    options = "--centimorgans"
-    expect run_command("tree lengths dad son --seed 1 --max-error 0.01 {options}")
-      == CommandResult { stdout, stderr: length_warning(1) }
-  })
+  options = "--seed 1 --max-error 0.01 --centimorgans"
+  expect kinship("dad son {options}", father_and_son, "21 63\n22 0.74\n")
+    == CommandResult { stdout, stderr: length_warning(1) }
 }
 
 test "a length's error is held to the limit as it's shown, in centimorgans" with scenarios {
@@ -1077,7 +1019,7 @@ test "a length that's too long in centimorgans is refused, with no advice to div
   )
 
   with_tool(() => {
-    write_file("lengths", "1 1\n2 0.5\n")
+    write_file("lengths", short_chromosomes)
     command = "tree lengths ann bo --seed 1 --max-error 5 {option}"
     expect run_command("{command} --centimorgans") == refusal(1, "lengths: {mistake}")
     expect run_command(command) == too_long(mistake)
