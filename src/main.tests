@@ -1,7 +1,9 @@
 // These tests run the real main on a simulated machine.
 import random
-import server/scenarios { CommandResult, run_command, write_file }
+import server/scenarios { CommandResult, run_command }
 import ./ancestry { Parents }
+
+with scenarios
 
 const tree_file = "ann dad mom\nbo dad mom\ndad\nmom\n"
 const ann_and_bob = "dad\nmum\nann dad mum\nbob dad mum\n"
@@ -27,11 +29,6 @@ fn run_line(
   outcome
 }
 
-fn with_tool(scene: fn()) {
-  files = [("tree", tree_file.bytes), ("lengths", chromosome_file.bytes)]
-  scenarios.run(main, autostart: false, files: files, scene)
-}
-
 fn refusal(exit_code: u8, message: Str) -> CommandResult {
   CommandResult { exit_code, stderr: "kinship: {message}\n" }
 }
@@ -43,7 +40,7 @@ const advice =
 fn withheld(stdout: Str) -> CommandResult { CommandResult { ..refusal(3, advice), stdout } }
 
 // This also pins what seed 1 gives, so that a change can't quietly alter anyone's saved results.
-test "an estimate that's too uncertain is withheld, and the others are shown" with scenarios {
+test "an estimate that's too uncertain is withheld, and the others are shown" {
   stdout = """
     ann and bo, from 2,000 trials
                                   estimate  standard error
@@ -69,7 +66,7 @@ const human_chromosomes =
     + "12 1.75\n13 1.26\n14 1.20\n15 1.42\n16 1.34\n17 1.28\n18 1.18\n19 1.08\n20 1.08\n"
     + "21 0.63\n22 0.74\n"
 
-test "what an inbred child is certain to share with a parent is exact" with scenarios {
+test "what an inbred child is certain to share with a parent is exact" {
   stdout = """
     a and k, from 1,000 trials
                                   estimate     standard error
@@ -88,7 +85,7 @@ test "what an inbred child is certain to share with a parent is exact" with scen
     == CommandResult { stdout }
 }
 
-test "the fraction that an inbred child shares with a parent can still be withheld" with scenarios {
+test "the fraction that an inbred child shares with a parent can still be withheld" {
   stdout = """
     kid and dad, from 100 trials
                                   estimate  standard error
@@ -108,7 +105,7 @@ test "the fraction that an inbred child shares with a parent can still be withhe
     == withheld(stdout)
 }
 
-test "nothing is exact for a grandparent, even through both parents" with scenarios {
+test "nothing is exact for a grandparent, even through both parents" {
   stdout = """
     g and k, from 1,000 trials
                                   estimate  standard error
@@ -127,68 +124,43 @@ test "nothing is exact for a grandparent, even through both parents" with scenar
     == CommandResult { stdout }
 }
 
-test "each pair gets the report that it would get alone" with scenarios {
-  with_tool(() => {
-    options = "--seed 4 --max-error 0.05"
-    reports = ["ann bo", "ann dad", "bo dad"].map(
-      pair => run_command("tree lengths {pair} {options}").stdout
-    )
-
-    expect run_command("tree lengths ann bo dad {options}")
-      == CommandResult { stdout: reports.join("\n") }
-
-    expect run_command("tree lengths ann bo --seed 5 --max-error 0.05").stdout != reports[0]
-  })
+test "each pair gets the report that it would get alone" {
+  options = "--seed 4 --max-error 0.05"
+  reports = ["ann bo", "ann dad", "bo dad"].map(pair => kinship("{pair} {options}").stdout)
+  expect kinship("ann bo dad {options}") == CommandResult { stdout: reports.join("\n") }
+  expect kinship("ann bo --seed 5 --max-error 0.05").stdout != reports[0]
 }
 
-test "four relatives make six pairs" with scenarios {
-  with_tool(() => {
-    write_file("tree", "a\nb\nc\nd\n")
-    lines = run_command("tree lengths d a c b --seed 1 --max-error 1").stdout
-      .lines()
-      .map(line => copy line)
-    expect lines.filter(line => not line.is_empty()).map(line => copy line.first_bytes(7))
-      == ["d and a", "d and c", "d and b", "a and c", "a and b", "c and b"]
-  })
+test "four relatives make six pairs" {
+  lines =
+    kinship("d a c b --seed 1 --max-error 1", "a\nb\nc\nd\n").stdout.lines().map(line => copy line)
+  expect lines.filter(line => not line.is_empty()).map(line => copy line.first_bytes(7))
+    == ["d and a", "d and c", "d and b", "a and c", "a and b", "c and b"]
 }
 
-test "the order of the tree's lines doesn't change a report" with scenarios {
-  with_tool(() => {
-    command = "tree lengths ann bo kid --seed 1 --max-error 1"
-    write_file("tree", "{tree_file}kid ann ?\n")
-    report = run_command(command)
-    expect report.exit_code == 0
-    write_file("tree", "mom\nkid ann ?\nbo dad mom\ndad\nann dad mom\n")
-    expect run_command(command) == report
-  })
+test "the order of the tree's lines doesn't change a report" {
+  command = "ann bo kid --seed 1 --max-error 1"
+  report = kinship(command, "{tree_file}kid ann ?\n")
+  expect report.exit_code == 0
+  expect kinship(command, "mom\nkid ann ?\nbo dad mom\ndad\nann dad mom\n") == report
 }
 
-test "seeds that differ only in their sign or their high bits give different results"
-    with scenarios {
+test "seeds that differ only in their sign or their high bits give different results" {
   seeds = [1, -1, 1 + (1 << 32), 1 + (1 << 62), Int.max_value(), Int.min_value()]
-  with_tool(() => {
-    runs = seeds.map(seed => run_command("tree lengths ann bo --seed {seed} --max-error 1"))
-    expect runs.all(run => run.exit_code == 0)
-    expect Set.of(runs.map(run => run.stdout)).size == seeds.size
-  })
+  runs = seeds.map(seed => kinship("ann bo --seed {seed} --max-error 1"))
+  expect runs.all(run => run.exit_code == 0)
+  expect Set.of(runs.map(run => run.stdout)).size == seeds.size
 }
 
-test "a million trials are the most that run, unless more are asked for" with scenarios {
+test "a million trials are the most that run, unless more are asked for" {
   set_time_limit(120s)
-  with_tool(() => {
-    write_file("tree", "a b ?\nb c ?\nc\n")
-    write_file("lengths", "1 0.001")
-    expect run_command("tree lengths a c --seed 1 --max-error 1e-9").stdout
-      .starts_with("a and c, from 1,000,000 trials")
-  })
+  expect kinship("a c --seed 1 --max-error 1e-9", "a b ?\nb c ?\nc\n", "1 0.001").stdout
+    .starts_with("a and c, from 1,000,000 trials")
 }
 
-test "a withheld estimate sets the exit code, whichever pair it's in" with scenarios {
+test "a withheld estimate sets the exit code, whichever pair it's in" {
   names = each("ann bo dad", "ann dad bo", "dad ann bo")
-  with_tool(() => {
-    expect run_command("tree lengths {names} --seed 1 --max-error 1e-9 --max-trials 100").exit_code
-      == 3
-  })
+  expect kinship("{names} --seed 1 --max-error 1e-9 --max-trials 100").exit_code == 3
 }
 
 // A row of a printed table. The value is none if it's withheld, and the error if it's unknown.
@@ -201,112 +173,88 @@ fn rows_of(stdout: Str) -> List<Row> {
   })
 }
 
-test "the cells, the trials and the exit code agree, with the limit at each error" with scenarios {
+test "the cells, the trials and the exit code agree, with the limit at each error" {
   // These differ in which estimates are the last to settle.
   lengths = each(chromosome_file, "1 0.01", "1 12")
-  with_tool(() => {
-    write_file("lengths", lengths)
-    command = "tree lengths ann bo --seed 1 --max-trials 1100 --max-error"
-    first_batch = rows_of(run_command("{command} 100").stdout)
-    for error in first_batch.filter_map(row => row.error) {
-      // A printed error is within 5% of the real one, so these are just below and just above it.
-      for limit in [error * 0.9, error * 1.1] {
-        run = run_command("{command} {limit}")
-        rows = rows_of(run.stdout)
-        expect rows.size == 8
-        expect rows.all(row => (row.value is not none) == (row.error is some(e) and e <= limit))
-        if rows.any(row => row.value is none) {
-          expect run.exit_code == 3 and run.stdout.contains("from 1,100 trials")
-        } else {
-          expect run.exit_code == 0 and run.stderr == ""
-        }
+  command = "ann bo --seed 1 --max-trials 1100 --max-error"
+  first_batch = rows_of(kinship("{command} 100", lengths: lengths).stdout)
+  for error in first_batch.filter_map(row => row.error) {
+    // A printed error is within 5% of the real one, so these are just below and just above it.
+    for limit in [error * 0.9, error * 1.1] {
+      run = kinship("{command} {limit}", lengths: lengths)
+      rows = rows_of(run.stdout)
+      expect rows.size == 8
+      expect rows.all(row => (row.value is not none) == (row.error is some(e) and e <= limit))
+      if rows.any(row => row.value is none) {
+        expect run.exit_code == 3 and run.stdout.contains("from 1,100 trials")
+      } else {
+        expect run.exit_code == 0 and run.stderr == ""
       }
     }
-  })
+  }
 }
 
-test "the exit code is 0 if the last trial allowed brings every error within the limit"
-    with scenarios {
-  with_tool(() => {
-    expect run_command("tree lengths ann bo --seed 1 --max-error 1 --max-trials 100").exit_code == 0
-  })
+test "the exit code is 0 if the last trial allowed brings every error within the limit" {
+  expect kinship("ann bo --seed 1 --max-error 1 --max-trials 100").exit_code == 0
 }
 
-test "unrelated people share exactly nothing" with scenarios {
-  with_tool(() => {
-    expect run_command("tree lengths dad mom --seed 1 --max-error 1e-9") == CommandResult {
-      stdout: "dad and mom aren't related in this tree, so they share exactly nothing.\n",
-    }
-  })
+test "unrelated people share exactly nothing" {
+  expect kinship("dad mom --seed 1 --max-error 1e-9") == CommandResult {
+    stdout: "dad and mom aren't related in this tree, so they share exactly nothing.\n",
+  }
 }
 
 // An escape, its one-character form, a bell, a delete and a change of direction.
 const controls = ["\u{1b}", "\u{9b}", "\u{7}", "\u{7f}", "\u{202e}"]
 
-test "a control character in either name never reaches the terminal" with scenarios {
+test "a control character in either name never reaches the terminal" {
   control = each(controls)
-  with_tool(() => {
-    (a, b, c) = ("a{control}", "{control}b", "c{control}c")
-    write_file("tree", "{a}\n{b} {a} ?\n{c}\n")
-    stdout = run_command("tree lengths {a} {b} {c} --seed 1 --max-error 1").stdout
-    expect stdout.lines().filter(line => line.contains(" and ")) == [
-      "a\u{fffd} and \u{fffd}b, from 1,000 trials",
-      "a\u{fffd} and c\u{fffd}c aren't related in this tree, so they share exactly nothing.",
-      "\u{fffd}b and c\u{fffd}c aren't related in this tree, so they share exactly nothing.",
-    ]
-  })
+  (a, b, c) = ("a{control}", "{control}b", "c{control}c")
+  stdout = kinship("{a} {b} {c} --seed 1 --max-error 1", "{a}\n{b} {a} ?\n{c}\n").stdout
+  expect stdout.lines().filter(line => line.contains(" and ")) == [
+    "a\u{fffd} and \u{fffd}b, from 1,000 trials",
+    "a\u{fffd} and c\u{fffd}c aren't related in this tree, so they share exactly nothing.",
+    "\u{fffd}b and c\u{fffd}c aren't related in this tree, so they share exactly nothing.",
+  ]
 }
 
-test "a control character in a refusal is escaped" with scenarios {
+test "a control character in a refusal is escaped" {
   name = "x{each(controls)}"
-  (file, text) = each(
-    ("tree", tree_file),
-    ("tree", "{name} {name} ?"),
-    ("tree", "ann {name} ?"),
-    ("lengths", "{name} 1\n{name} 1"),
+  (tree, lengths) = each(
+    (tree_file, chromosome_file),
+    ("{name} {name} ?", chromosome_file),
+    ("ann {name} ?", chromosome_file),
+    (tree_file, "{name} 1\n{name} 1"),
   )
 
-  with_tool(() => {
-    write_file(file, text)
-    run = run_command("tree lengths ann {name} --seed 1 --max-error 1")
-    expect run.exit_code == 1 and run.stderr.contains("x\\") and not run.stderr.contains(name)
-  })
+  run = kinship("ann {name} --seed 1 --max-error 1", tree, lengths)
+  expect run.exit_code == 1 and run.stderr.contains("x\\") and not run.stderr.contains(name)
 }
 
-test "a loop is refused and shown, even if it's far from the chosen relatives" with scenarios {
-  with_tool(() => {
-    write_file("tree", "{tree_file}x y ?\ny ? z\nz x mom\n")
-    expect run_command("tree lengths ann bo --seed 1 --max-error 1") == refusal(
-      1,
-      "tree: x is their own ancestor: x is a child of y, who is a child of z, who is a child of x",
-    )
-  })
+test "a loop is refused and shown, even if it's far from the chosen relatives" {
+  expect kinship("ann bo --seed 1 --max-error 1", "{tree_file}x y ?\ny ? z\nz x mom\n") == refusal(
+    1,
+    "tree: x is their own ancestor: x is a child of y, who is a child of z, who is a child of x",
+  )
 }
 
-test "a mistake in the input is reported before anything is printed" with scenarios {
-  with_tool(() => {
-    options = "--seed 1 --max-error 1"
-    expect run_command("tree lengths ann bo cy {options}") == refusal(1, "tree: nobody is named cy")
-    expect run_command("tree tree ann bo {options}")
-      == refusal(1, "tree: line 1: expected NAME LENGTH")
-    expect run_command("tree gone ann bo {options}") == refusal(2, "gone: no such file or folder")
-  })
+test "a mistake in the input is reported before anything is printed" {
+  options = "--seed 1 --max-error 1"
+  expect kinship("ann bo cy {options}") == refusal(1, "tree: nobody is named cy")
+  expect run_line("tree tree ann bo {options}") == refusal(1, "tree: line 1: expected NAME LENGTH")
+  expect run_line("tree gone ann bo {options}") == refusal(2, "gone: no such file or folder")
 }
 
-test "siblings whose parents are numbered with # are refused, and not taken for strangers"
-    with scenarios {
-  with_tool(() => {
-    write_file("tree", "#1\n#2\nann #1 #2\nbob #1 #2\n")
-    write_file("lengths", "1 2\n")
-    expect run_command("tree lengths ann bob --seed 1 --max-error 0.01") == refusal(
-      1,
-      "tree: line 3: #1 is in a parent's place, but a name can't begin with #, "
-        + "and a comment there needs a space after its #",
-    )
-  })
+test "siblings whose parents are numbered with # are refused, and not taken for strangers" {
+  tree = "#1\n#2\nann #1 #2\nbob #1 #2\n"
+  expect kinship("ann bob --seed 1 --max-error 0.01", tree, "1 2\n") == refusal(
+    1,
+    "tree: line 3: #1 is in a parent's place, but a name can't begin with #, "
+      + "and a comment there needs a space after its #",
+  )
 }
 
-test "a # that can't be a parent's name still starts a comment" with scenarios {
+test "a # that can't be a parent's name still starts a comment" {
   tree = """
     #name father mother
     dad # a founder, #1 in the study
@@ -344,7 +292,7 @@ fn name_warning(line: Int, name: Str) -> Text {
     + "which is wrong for a real sex chromosome\n"
 }
 
-test "lengths that look like centimorgans are used, with a warning" with scenarios {
+test "lengths that look like centimorgans are used, with a warning" {
   stdout = """
     dad and son, from 1,000 trials
                                   estimate  standard error
@@ -363,7 +311,7 @@ test "lengths that look like centimorgans are used, with a warning" with scenari
     == CommandResult { stdout, stderr: length_warning(1) }
 }
 
-test "a sex chromosome is used like any other, with a warning" with scenarios {
+test "a sex chromosome is used like any other, with a warning" {
   stdout = """
     son and dad, from 1,000 trials
                                   estimate  standard error
@@ -384,39 +332,30 @@ test "a sex chromosome is used like any other, with a warning" with scenarios {
 
 const suspect_chromosomes = "# a map\nY 1\nX 21\n1 22\n"
 
-test "each warning comes once, however many pairs there are and however they end" with scenarios {
+test "each warning comes once, however many pairs there are and however they end" {
   (arguments, exit_code, last_line) = each(
     ("ann bo dad --max-error 100", u8(0), ""),
     ("dad mom --max-error 100", u8(0), ""),
     ("ann bo dad --max-error 1e-9", u8(3), "kinship: {advice}\n"),
   )
 
-  with_tool(() => {
-    write_file("lengths", suspect_chromosomes)
-    run = run_command("tree lengths {arguments} --seed 1 --max-trials 100")
-    expect run.exit_code == exit_code
-    expect run.stderr == length_warning(3) + name_warning(2, "Y") + last_line
-  })
+  run = kinship("{arguments} --seed 1 --max-trials 100", lengths: suspect_chromosomes)
+  expect run.exit_code == exit_code
+  expect run.stderr == length_warning(3) + name_warning(2, "Y") + last_line
 }
 
-test "there's no warning if any input is refused" with scenarios {
-  with_tool(() => {
-    options = "--seed 1 --max-error 1"
-    write_file("lengths", suspect_chromosomes)
-    expect run_command("tree lengths ann bo cy {options}") == refusal(1, "tree: nobody is named cy")
-    write_file("lengths", "{suspect_chromosomes}2\n")
-    expect run_command("tree lengths ann bo {options}")
-      == refusal(1, "lengths: line 5: expected NAME LENGTH")
-  })
+test "there's no warning if any input is refused" {
+  options = "--seed 1 --max-error 1"
+  expect kinship("ann bo cy {options}", lengths: suspect_chromosomes)
+    == refusal(1, "tree: nobody is named cy")
+  expect kinship("ann bo {options}", lengths: "{suspect_chromosomes}2\n")
+    == refusal(1, "lengths: line 5: expected NAME LENGTH")
 }
 
-test "a control character in the file's name is escaped in a warning" with scenarios {
+test "a control character in the file's name is escaped in a warning" {
   file = "x{each(controls)}"
-  with_tool(() => {
-    write_file("./{file}", "X 1")
-    run = run_command("tree {file} dad mom --seed 1 --max-error 1")
-    expect run.exit_code == 0 and run.stderr.contains("x\\") and not run.stderr.contains(file)
-  })
+  run = run_line("tree {file} dad mom --seed 1 --max-error 1", lengths: "X 1", lengths_name: file)
+  expect run.exit_code == 0 and run.stderr.contains("x\\") and not run.stderr.contains(file)
 }
 
 fn stand_in_warning(line: Int, name: Str) -> Text {
@@ -424,7 +363,7 @@ fn stand_in_warning(line: Int, name: Str) -> Text {
     + "so their children are related. For an unknown parent, write ?\n"
 }
 
-test "a stand-in for an unknown parent is taken as a person, with a warning" with scenarios {
+test "a stand-in for an unknown parent is taken as a person, with a warning" {
   stdout = """
     a and b, from 1,000 trials
                                   estimate  standard error
@@ -444,7 +383,7 @@ test "a stand-in for an unknown parent is taken as a person, with a warning" wit
     == CommandResult { stdout, stderr: stand_in_warning(5, "unknown") }
 }
 
-test "a father named 0 makes full siblings, with a warning" with scenarios {
+test "a father named 0 makes full siblings, with a warning" {
   stdout = """
     ann and bob, from 1,000 trials
                                   estimate  standard error
@@ -503,7 +442,7 @@ test "the first stand-in with two children gets a warning, and nothing else chan
   picks: [(u8, u8); 8],
   seed: Int,
   is_withheld: Bool,
-) with scenarios {
+) {
   set_time_limit(120s)
   var rng = random.new(seed), spellings = copy Spelling.all[..], order = List.filled_by(8, n => n)
   rng.shuffle(edit spellings)
@@ -521,31 +460,27 @@ test "the first stand-in with two children gets a warning, and nothing else chan
 
   warning = first_line.map(index => stand_in_warning(index + 2, names[order[index]])) else ""
   limit = if is_withheld { 1e-9 } else { 100.0 }
-  command = "tree lengths p6 p7 --seed 1 --max-trials 100 --max-error {limit}"
-  with_tool(() => {
-    write_file("lengths", "X 0.5\n")
-    write_file("tree", lines_for(parents, plain_names).join("\n"))
-    plain = run_command(command)
-    expect plain.exit_code is 0 | 3
+  command = "p6 p7 --seed 1 --max-trials 100 --max-error {limit}"
+  plain = kinship(command, lines_for(parents, plain_names).join("\n"), "X 0.5\n")
+  expect plain.exit_code is 0 | 3
 
-    lines = lines_for(parents, names)
-    write_file("tree", "# a heading\n" + order.map(person => lines[person]).join("\n"))
-    expect run_command(command) == CommandResult { ..plain, stderr: warning + plain.stderr }
-  })
+  lines = lines_for(parents, names)
+  tree = "# a heading\n" + order.map(person => lines[person]).join("\n")
+  expect kinship(command, tree, "X 0.5\n")
+    == CommandResult { ..plain, stderr: warning + plain.stderr }
 }
 
 const stand_in_tree = "ann NA mom\nbo NA mom\nNA\nmom\n"
 
-test "a stand-in's warning comes once and first, however many pairs there are" with scenarios {
-  with_tool(() => {
-    write_file("tree", stand_in_tree)
-    write_file("lengths", suspect_chromosomes)
-    expect run_command("tree lengths ann bo mom NA --seed 1 --max-error 100").stderr
-      == stand_in_warning(3, "NA") + length_warning(3) + name_warning(2, "Y")
-  })
+test "a stand-in's warning comes once and first, however many pairs there are" {
+  expect kinship(
+    "ann bo mom NA --seed 1 --max-error 100",
+    stand_in_tree,
+    suspect_chromosomes,
+  ).stderr == stand_in_warning(3, "NA") + length_warning(3) + name_warning(2, "Y")
 }
 
-test "a stand-in gets no warning if any input is refused" with scenarios {
+test "a stand-in gets no warning if any input is refused" {
   (arguments, exit_code) = each(
     ("lengths ann cy", 1),
     ("tree ann bo", 1),
@@ -553,11 +488,8 @@ test "a stand-in gets no warning if any input is refused" with scenarios {
     ("lengths ann bo --bands 9", 1),
   )
 
-  with_tool(() => {
-    write_file("tree", stand_in_tree)
-    run = run_command("tree {arguments} --seed 1 --max-error 1")
-    expect run.exit_code == exit_code and not run.stderr.contains("warning")
-  })
+  run = run_line("tree {arguments} --seed 1 --max-error 1", stand_in_tree)
+  expect run.exit_code == exit_code and not run.stderr.contains("warning")
 }
 
 // Lines for this person and so many generations of their ancestors, none of whom are related.
@@ -568,8 +500,7 @@ fn filled_in(name: Str, generations: Int) -> Text {
     + filled_in("{name}m", generations - 1)
 }
 
-test "remote ancestors' parents are left out, but inbreeding above a common ancestor counts"
-    with scenarios {
+test "remote ancestors' parents are left out, but inbreeding above a common ancestor counts" {
   stdout = """
     a and b, from 12,000 trials
                                   estimate  standard error
@@ -590,7 +521,7 @@ test "remote ancestors' parents are left out, but inbreeding above a common ance
     == CommandResult { stdout }
 }
 
-test "one of the pair isn't remote, even with just one child" with scenarios {
+test "one of the pair isn't remote, even with just one child" {
   stdout = """
     k and kfm, from 7,000 trials
                                   estimate  standard error
@@ -609,7 +540,7 @@ test "one of the pair isn't remote, even with just one child" with scenarios {
     == CommandResult { stdout }
 }
 
-test "a chromosome that's shorter than the least segment drops out for a parent" with scenarios {
+test "a chromosome that's shorter than the least segment drops out for a parent" {
   stdout = """
     ann and dad, from 1,000 trials, counting segments of at least 2 morgans
                                   estimate  standard error
@@ -627,12 +558,10 @@ test "a chromosome that's shorter than the least segment drops out for a parent"
   expect kinship("ann dad --seed 1 --max-error 0.01 --min-segment 2.0") == CommandResult { stdout }
 }
 
-test "a least segment that rounds to 0 changes nothing" with scenarios {
+test "a least segment that rounds to 0 changes nothing" {
   length = each("0", "0.0000000004", "-0", "-0.00e-400", "-0E999", "1e-400")
-  with_tool(() => {
-    command = "tree lengths ann bo dad mom --seed 1 --max-error 0.05"
-    expect run_command("{command} --min-segment {length}") == run_command(command)
-  })
+  command = "ann bo dad mom --seed 1 --max-error 0.05"
+  expect kinship("{command} --min-segment {length}") == kinship(command)
 }
 
 fn too_long(mistake: Str) -> CommandResult {
@@ -640,29 +569,23 @@ fn too_long(mistake: Str) -> CommandResult {
   refusal(1, "lengths: {mistake}. Lengths are in morgans, {hint}")
 }
 
-test "a least segment that fits no chromosome is refused for anyone, with no warning"
-    with scenarios {
+test "a least segment that fits no chromosome is refused for anyone, with no warning" {
   names = each("ann bo", "dad mom")
-  third = each("3", "X")
-  with_tool(() => {
-    write_file("lengths", "1 2.86\n2 2.69\n{third} 2.23\n")
-    expect run_command("tree lengths {names} --seed 1 --max-error 0.05 --min-segment 7")
-      == too_long("--min-segment is longer than every chromosome")
-  })
+  lengths = "1 2.86\n2 2.69\n{each("3", "X")} 2.23\n"
+  expect kinship("{names} --seed 1 --max-error 0.05 --min-segment 7", lengths: lengths)
+    == too_long("--min-segment is longer than every chromosome")
 }
 
 fn expect_wrong_value(option: Str, value: Str) {
-  with_tool(() => {
-    run = run_command("tree lengths ann bo --seed 1 --max-error 0.05 {option}={value}")
-    expect run.exit_code == 2 and run.stdout == "" and run.stderr.lines()[0].contains(option)
-  })
+  run = kinship("ann bo --seed 1 --max-error 0.05 {option}={value}")
+  expect run.exit_code == 2 and run.stdout == "" and run.stderr.lines()[0].contains(option)
 }
 
-test "a least segment that's malformed or negative is a wrong command line" with scenarios {
+test "a least segment that's malformed or negative is a wrong command line" {
   expect_wrong_value("--min-segment", each("", "7cM", "0,07", "nan", "inf", "-1", "-1e-12"))
 }
 
-test "a band that's impossible for fourth cousins still has an error" with scenarios {
+test "a band that's impossible for fourth cousins still has an error" {
   stdout = """
     a4 and b4, from 1,000 trials, counting segments of at least 0.07 morgans
                                          estimate  standard error
@@ -689,7 +612,7 @@ test "a band that's impossible for fourth cousins still has an error" with scena
     == CommandResult { stdout }
 }
 
-test "a whole chromosome can be exactly the least segment, and exactly on a cut" with scenarios {
+test "a whole chromosome can be exactly the least segment, and exactly on a cut" {
   stdout = """
     ann and bob, from 1,000 trials, counting segments of at least 0.5 morgans
                                        estimate  standard error
@@ -712,7 +635,7 @@ test "a whole chromosome can be exactly the least segment, and exactly on a cut"
     == CommandResult { stdout }
 }
 
-test "a band keeps the sampling going, and is withheld if the trials run out" with scenarios {
+test "a band keeps the sampling going, and is withheld if the trials run out" {
   stdout = """
     g and k, from 1,000 trials
                                        estimate  standard error
@@ -736,21 +659,18 @@ test "a band keeps the sampling going, and is withheld if the trials run out" wi
   expect longer.exit_code == 0 and longer.stdout.starts_with("g and k, from 2,000 trials\n")
 }
 
-test "a cut above the genome's length is refused for anyone, with no warning" with scenarios {
+test "a cut above the genome's length is refused for anyone, with no warning" {
   names = each("ann bo", "dad mom")
-  second = each("2", "X")
-  with_tool(() => {
-    write_file("lengths", "1 1\n{second} 0.5\n")
-    expect run_command("tree lengths {names} --seed 1 --max-error 0.05 --bands 1,1.500000001")
-      == too_long("--bands has a cut above the whole genome's length")
-  })
+  lengths = "1 1\n{each("2", "X")} 0.5\n"
+  expect kinship("{names} --seed 1 --max-error 0.05 --bands 1,1.500000001", lengths: lengths)
+    == too_long("--bands has a cut above the whole genome's length")
 }
 
-test "cuts that are malformed, too low or out of order are a wrong command line" with scenarios {
+test "cuts that are malformed, too low or out of order are a wrong command line" {
   expect_wrong_value("--bands", each("", "1,", ",1", "1,,2", "1;2", "nan", "0", "-1", "90,80"))
 }
 
-test "the percentiles and the bands are exact for a parent and child" with scenarios {
+test "the percentiles and the bands are exact for a parent and child" {
   stdout = """
     dad and son, from 1,000 trials, counting segments of at least 0.5 morgans
                                       estimate  standard error
@@ -777,7 +697,7 @@ test "the percentiles and the bands are exact for a parent and child" with scena
     == CommandResult { stdout }
 }
 
-test "the percentiles and the bands are exact for an inbred child too" with scenarios {
+test "the percentiles and the bands are exact for an inbred child too" {
   stdout = """
     k and a, from 1,000 trials, counting segments of at least 1 morgans
                                     estimate  standard error
@@ -801,30 +721,22 @@ test "the percentiles and the bands are exact for an inbred child too" with scen
     == CommandResult { stdout }
 }
 
-test "a percentile keeps the sampling going, and is withheld if the trials run out" with scenarios {
-  with_tool(() => {
-    write_file("tree", "a b ?\nb c ?\nc d ?\nd e ?\ne\n")
-    write_file("lengths", "1 2\n2 2\n")
-    command = "tree lengths a e --seed 1 --max-error 0.1 --percentiles 50,99.9"
-    short = run_command("{command} --max-trials 1000")
-    expect short.exit_code == 3 and rows_of(short.stdout).find_where(row => row.value is none) == 9
-    longer = run_command(command)
-    expect longer.exit_code == 0
-      and rows_of(longer.stdout).count(row => row.value is not none) == 10
-  })
+test "a percentile keeps the sampling going, and is withheld if the trials run out" {
+  (tree, lengths) = ("a b ?\nb c ?\nc d ?\nd e ?\ne\n", "1 2\n2 2\n")
+  command = "a e --seed 1 --max-error 0.1 --percentiles 50,99.9"
+  short = kinship("{command} --max-trials 1000", tree, lengths)
+  expect short.exit_code == 3 and rows_of(short.stdout).find_where(row => row.value is none) == 9
+  longer = kinship(command, tree, lengths)
+  expect longer.exit_code == 0 and rows_of(longer.stdout).count(row => row.value is not none) == 10
 }
 
-test "percentiles and bands leave the first eight rows as they were" with scenarios {
+test "percentiles and bands leave the first eight rows as they were" {
   options = each("--percentiles 5,50", "--bands 1,2", "--bands 1 --percentiles 50.00")
-  with_tool(() => {
-    command = "tree lengths ann bo --seed 3 --max-error 0.01 --max-trials 2500"
-    expect rows_of(run_command("{command} {options}").stdout)[..8]
-      == rows_of(run_command(command).stdout)
-  })
+  command = "ann bo --seed 3 --max-error 0.01 --max-trials 2500"
+  expect rows_of(kinship("{command} {options}").stdout)[..8] == rows_of(kinship(command).stdout)
 }
 
-test "percentiles that are malformed, out of range or out of order are a wrong command line"
-    with scenarios {
+test "percentiles that are malformed, out of range or out of order are a wrong command line" {
   value = each(
     "",
     "5,",
@@ -841,7 +753,7 @@ test "percentiles that are malformed, out of range or out of order are a wrong c
   expect_wrong_value("--percentiles", value)
 }
 
-test "what a parent and child share is exact in centimorgans too" with scenarios {
+test "what a parent and child share is exact in centimorgans too" {
   stdout = """
     dad and son, from 1,000 trials, counting segments of at least 7 cM
                                                estimate      standard error
@@ -870,7 +782,7 @@ test "what a parent and child share is exact in centimorgans too" with scenarios
 
 const cousins_tree = "g\nh\na0 g h\nb0 g h\na1 a0 ?\nb1 b0 ?\na2 a1 ?\nb2 b1 ?\na3 a2 ?\nb3 b2 ?\n"
 
-test "third cousins can be compared with a test in its own unit" with scenarios {
+test "third cousins can be compared with a test in its own unit" {
   stdout = """
     a3 and b3, from 1,000 trials, counting segments of at least 7 cM
                                       estimate  standard error
@@ -893,7 +805,7 @@ test "third cousins can be compared with a test in its own unit" with scenarios 
     == CommandResult { stdout }
 }
 
-test "the switch alone changes the lengths and their labels" with scenarios {
+test "the switch alone changes the lengths and their labels" {
   stdout = """
     a1 and b1, from 100 trials
                                estimate  standard error
@@ -912,8 +824,7 @@ test "the switch alone changes the lengths and their labels" with scenarios {
   expect kinship("a1 b1 {options}", cousins_tree, human_chromosomes) == CommandResult { stdout }
 }
 
-test "a whole chromosome can be exactly the least segment and on a cut, in centimorgans"
-    with scenarios {
+test "a whole chromosome can be exactly the least segment and on a cut, in centimorgans" {
   stdout = """
     ann and bob, from 1,000 trials, counting segments of at least 50 cM
                                       estimate  standard error
@@ -936,7 +847,7 @@ test "a whole chromosome can be exactly the least segment and on a cut, in centi
     == CommandResult { stdout }
 }
 
-test "a withheld length shows its error in centimorgans" with scenarios {
+test "a withheld length shows its error in centimorgans" {
   stdout = """
     ann and bob, from 100 trials
                                estimate  standard error
@@ -956,8 +867,7 @@ test "a withheld length shows its error in centimorgans" with scenarios {
     == withheld(stdout)
 }
 
-test "with the switch, the chromosome file is still in morgans, and gets its warning"
-    with scenarios {
+test "with the switch, the chromosome file is still in morgans, and gets its warning" {
   stdout = """
     dad and son, from 1,000 trials
                                estimate  standard error
@@ -977,21 +887,18 @@ test "with the switch, the chromosome file is still in morgans, and gets its war
     == CommandResult { stdout, stderr: length_warning(1) }
 }
 
-test "a length's error is held to the limit as it's shown, in centimorgans" with scenarios {
-  with_tool(() => {
-    command = "tree lengths ann bo --seed 1 --max-error 0.5 --percentiles 50 --centimorgans"
-    short = run_command("{command} --max-trials 100")
-    expect short.exit_code == 3
-    expect rows_of(short.stdout).map(row => row.value is none)
-      == [false, false, false, false, true, true, true, false, true]
-    longer = run_command(command)
-    expect longer.exit_code == 0
-    expect rows_of(longer.stdout).all(row => row.error is some(error) and error <= 0.5)
-  })
+test "a length's error is held to the limit as it's shown, in centimorgans" {
+  command = "ann bo --seed 1 --max-error 0.5 --percentiles 50 --centimorgans"
+  short = kinship("{command} --max-trials 100")
+  expect short.exit_code == 3
+  expect rows_of(short.stdout).map(row => row.value is none)
+    == [false, false, false, false, true, true, true, false, true]
+  longer = kinship(command)
+  expect longer.exit_code == 0
+  expect rows_of(longer.stdout).all(row => row.error is some(error) and error <= 0.5)
 }
 
-test "either unit counts the same segments and parts the totals alike, even halfway between two lengths"
-    with scenarios {
+test "either unit counts the same segments and parts the totals alike, even halfway between two lengths" {
   // The second chromosome is often shared whole, so a billionth either way would show.
   (morgans, centimorgans) = each(
     ("0.07", "7"),
@@ -1000,34 +907,29 @@ test "either unit counts the same segments and parts the totals alike, even half
     ("0.070000001", "7.0000001"),
   )
 
-  with_tool(() => {
-    write_file("lengths", "1 1\n2 0.07\n")
-    command = "tree lengths ann bo --seed 1 --max-error 100"
-    for option in ["--min-segment", "--bands"] {
-      before = rows_of(run_command("{command} {option} {morgans}").stdout)
-      after = rows_of(run_command("{command} {option} {centimorgans} --centimorgans").stdout)
-      expect after[..4] == before[..4] and after[7..] == before[7..]
-    }
-  })
+  lengths = "1 1\n2 0.07\n"
+  command = "ann bo --seed 1 --max-error 100"
+  for option in ["--min-segment", "--bands"] {
+    before = rows_of(kinship("{command} {option} {morgans}", lengths: lengths).stdout)
+    after =
+      rows_of(kinship("{command} {option} {centimorgans} --centimorgans", lengths: lengths).stdout)
+    expect after[..4] == before[..4] and after[7..] == before[7..]
+  }
 }
 
-test "a length that's too long in centimorgans is refused, with no advice to divide"
-    with scenarios {
+test "a length that's too long in centimorgans is refused, with no advice to divide" {
   (option, mistake) = each(
     ("--min-segment 100.0000001", "--min-segment is longer than every chromosome"),
     ("--bands 80,150.0000001", "--bands has a cut above the whole genome's length"),
   )
 
-  with_tool(() => {
-    write_file("lengths", short_chromosomes)
-    command = "tree lengths ann bo --seed 1 --max-error 5 {option}"
-    expect run_command("{command} --centimorgans") == refusal(1, "lengths: {mistake}")
-    expect run_command(command) == too_long(mistake)
-  })
+  command = "ann bo --seed 1 --max-error 5 {option}"
+  expect kinship("{command} --centimorgans", lengths: short_chromosomes)
+    == refusal(1, "lengths: {mistake}")
+  expect kinship(command, lengths: short_chromosomes) == too_long(mistake)
 }
 
-test "cuts that don't rise in their unit are a wrong command line, before any file is read"
-    with scenarios {
+test "cuts that don't rise in their unit are a wrong command line, before any file is read" {
   options = each(
     "--bands 0.9,0.8",
     "--bands 90,80 --centimorgans",
@@ -1036,55 +938,44 @@ test "cuts that don't rise in their unit are a wrong command line, before any fi
   )
 
   message = "--bands needs lengths above 0 that rise, with commas between them, such as 0.4,0.5"
-  with_tool(() => {
-    expect run_command("gone gone ann bo --seed 1 --max-error 5 {options}")
-      == refusal(2, "{message} (see --help)")
-  })
+  expect run_line("gone gone ann bo --seed 1 --max-error 5 {options}")
+    == refusal(2, "{message} (see --help)")
 }
 
-test "the switch takes no value, and lets no negative length through" with scenarios {
+test "the switch takes no value, and lets no negative length through" {
   expect_wrong_value("--centimorgans", "7")
-  with_tool(() => {
-    expect run_command(
-      "tree lengths ann bo --seed 1 --max-error 5 --centimorgans --min-segment -1e-323"
-    ) == refusal(2, "--min-segment: can't be negative (see --help)")
-  })
+  expect kinship("ann bo --seed 1 --max-error 5 --centimorgans --min-segment -1e-323")
+    == refusal(2, "--min-segment: can't be negative (see --help)")
 }
 
 const negative_segment = "--min-segment: can't be negative (see --help)"
 const long_segment = "--min-segment is longer than every chromosome"
 const long_cut = "--bands has a cut above the whole genome's length"
 
-test "a negative least segment is refused, however small or large it is" with scenarios {
+test "a negative least segment is refused, however small or large it is" {
   length = each("-1e-400", "-0.001E-99999999999999999999", "-1e999")
   unit = each("", " --centimorgans")
-  with_tool(() => {
-    expect run_command("tree lengths ann bo --seed 1 --max-error 1 --min-segment {length}{unit}")
-      == refusal(2, negative_segment)
-  })
+  expect kinship("ann bo --seed 1 --max-error 1 --min-segment {length}{unit}")
+    == refusal(2, negative_segment)
 }
 
-test "a length is refused as too long, however large it is" with scenarios {
+test "a length is refused as too long, however large it is" {
   length = each("1e300", "1e309", "1e999", "1e99999999999999999999")
   (option, mistake) =
     each(("--min-segment ", long_segment), ("--bands ", long_cut), ("--bands 80,", long_cut))
 
-  with_tool(() => {
-    command = "tree lengths ann bo --seed 1 --max-error 1 {option}{length}"
-    expect run_command(command) == too_long(mistake)
-    expect run_command("{command} --centimorgans") == refusal(1, "lengths: {mistake}")
-  })
+  command = "ann bo --seed 1 --max-error 1 {option}{length}"
+  expect kinship(command) == too_long(mistake)
+  expect kinship("{command} --centimorgans") == refusal(1, "lengths: {mistake}")
 }
 
-test "a huge cut rises above a lower one, and no lower one can follow it" with scenarios {
+test "a huge cut rises above a lower one, and no lower one can follow it" {
   unit = each("", " --centimorgans")
-  with_tool(() => {
-    command = "tree lengths ann bo --seed 1 --max-error 1{unit} --bands"
-    expect run_command("{command} 1e300,1e999").exit_code == 1
-    expect run_command("{command} 1e999,1e300").exit_code == 2
-    expect run_command("{command} 1e999,1").exit_code == 2
-    expect run_command("{command} 1,inf").exit_code == 2
-  })
+  command = "ann bo --seed 1 --max-error 1{unit} --bands"
+  expect kinship("{command} 1e300,1e999").exit_code == 1
+  expect kinship("{command} 1e999,1e300").exit_code == 2
+  expect kinship("{command} 1e999,1").exit_code == 2
+  expect kinship("{command} 1,inf").exit_code == 2
 }
 
 type Power = Int where -1000 <= it <= 1000
@@ -1103,7 +994,7 @@ test "a length is judged by the number that's written, whatever its size and for
   pick: u8,
   power: Power,
   unit: LengthUnit,
-) with scenarios {
+) {
   set_time_limit(120s)
   digit = [1, 9, 0][Int(pick) % 3]
   power_in_morgans = if unit == :morgans { Int(power) } else { power - 2 }
@@ -1112,74 +1003,60 @@ test "a length is judged by the number that's written, whatever its size and for
   rounds_to_zero = digit == 0 or power_in_morgans < if digit == 1 { -9 } else { -10 }
 
   switch = if unit == :morgans { "" } else { " --centimorgans" }
-  command = "tree lengths dad mom --seed 1 --max-error 1{switch}"
-  with_tool(() => {
-    for spelling in spellings_of(digit, power) {
-      length = if is_signed { "-{spelling}" } else { copy spelling }
-      least = run_command("{command} --min-segment {length}")
-      expect least.exit_code == if is_negative { 2 } else if is_too_long { 1 } else { 0 }
-      expect least.stderr.contains(negative_segment) == is_negative
-      expect run_command("{command} --bands {length}").exit_code
-        == if is_negative or rounds_to_zero { 2 } else if is_too_long { 1 } else { 0 }
-    }
-  })
+  command = "dad mom --seed 1 --max-error 1{switch}"
+  for spelling in spellings_of(digit, power) {
+    length = if is_signed { "-{spelling}" } else { copy spelling }
+    least = kinship("{command} --min-segment {length}")
+    expect least.exit_code == if is_negative { 2 } else if is_too_long { 1 } else { 0 }
+    expect least.stderr.contains(negative_segment) == is_negative
+    expect kinship("{command} --bands {length}").exit_code
+      == if is_negative or rounds_to_zero { 2 } else if is_too_long { 1 } else { 0 }
+  }
 }
 
-test "the switch works wherever it stands" with scenarios {
-  with_tool(() => {
-    (start, options) = ("ann bo --seed 1 --max-error 5", "--min-segment 7 --bands 80,100")
-    last = run_command("tree lengths {start} {options} --centimorgans")
-    expect last.exit_code == 0 and last.stdout.contains("at least 7 cM\n")
-    expect run_command("--centimorgans tree lengths {start} {options}") == last
-    expect run_command("tree lengths --centimorgans {start} {options}") == last
-    expect run_command("tree lengths {start} --bands 80,100 --centimorgans --min-segment 7") == last
-  })
+test "the switch works wherever it stands" {
+  (start, options) = ("ann bo --seed 1 --max-error 5", "--min-segment 7 --bands 80,100")
+  last = kinship("{start} {options} --centimorgans")
+  expect last.exit_code == 0 and last.stdout.contains("at least 7 cM\n")
+  expect run_line("--centimorgans tree lengths {start} {options}") == last
+  expect kinship("--centimorgans {start} {options}") == last
+  expect kinship("{start} --bands 80,100 --centimorgans --min-segment 7") == last
 }
 
-test "--help describes the switch" with scenarios {
-  with_tool(() => {
-    expect run_command("--help").stdout
-      .lines()
-      .any(line => line.trim().starts_with("--centimorgans") and line.contains("cM"))
-  })
+test "--help describes the switch" {
+  expect run_line("--help").stdout
+    .lines()
+    .any(line => line.trim().starts_with("--centimorgans") and line.contains("cM"))
 }
 
-const example_tree: [u8] = embed "../examples/family.txt"
-const example_chromosomes: [u8] = embed "../examples/human.txt"
+const example_tree: Str = embed "../examples/family.txt"
+const example_chromosomes: Str = embed "../examples/human.txt"
 
-test "README.md's example weighs a total of 90 cM between second and third cousins" with scenarios {
+test "README.md's example weighs a total of 90 cM between second and third cousins" {
   (names, values) = each(
     ("eve finn", [80.7, 197.1, 349.6, 0.0484, 0.0417, 0.9099]),
     ("gus iris", [0.0, 41.17, 122.1, 0.8202, 0.0816, 0.0982]),
   )
 
   set_time_limit(120s)
-  with_tool(() => {
-    write_file("tree", example_tree)
-    write_file("lengths", example_chromosomes)
-    options = "--centimorgans --min-segment 7 --percentiles 5,50,95 --bands 80,100"
-    run = run_command("tree lengths {names} --seed 1 --max-error 2 {options}")
-    expect run.exit_code == 0 and rows_of(run.stdout)[8..].filter_map(row => row.value) == values
-  })
+  options = "--centimorgans --min-segment 7 --percentiles 5,50,95 --bands 80,100"
+  run = kinship("{names} --seed 1 --max-error 2 {options}", example_tree, example_chromosomes)
+  expect run.exit_code == 0 and rows_of(run.stdout)[8..].filter_map(row => row.value) == values
 }
 
-test "the same question in morgans gets the answer that it always did" with scenarios {
+test "the same question in morgans gets the answer that it always did" {
   (names, values) = each(
     ("eve finn", [0.8123, 1.9688, 3.503, 0.0478, 0.0425, 0.9097]),
     ("gus iris", [0.0, 0.4186, 1.218, 0.8169, 0.0814, 0.1017]),
   )
 
   set_time_limit(120s)
-  with_tool(() => {
-    write_file("tree", example_tree)
-    write_file("lengths", example_chromosomes)
-    options = "--min-segment 0.07 --percentiles 5,50,95 --bands 0.8,1"
-    run = run_command("tree lengths {names} --seed 1 --max-error 0.02 {options}")
-    expect run.exit_code == 0 and rows_of(run.stdout)[8..].filter_map(row => row.value) == values
-  })
+  options = "--min-segment 0.07 --percentiles 5,50,95 --bands 0.8,1"
+  run = kinship("{names} --seed 1 --max-error 0.02 {options}", example_tree, example_chromosomes)
+  expect run.exit_code == 0 and rows_of(run.stdout)[8..].filter_map(row => row.value) == values
 }
 
-test "a wrong command line is refused" with scenarios {
+test "a wrong command line is refused" {
   arguments = each(
     "ann --seed 1 --max-error 1",
     "ann ann --seed 1 --max-error 1",
@@ -1192,9 +1069,7 @@ test "a wrong command line is refused" with scenarios {
     "ann bo --seed 1 --max-error 1 --max-trials 99",
   )
 
-  with_tool(() => {
-    expect run_command("tree lengths {arguments}") is CommandResult { exit_code: 2, stdout: "", .. }
-  })
+  expect kinship(arguments) is CommandResult { exit_code: 2, stdout: "", .. }
 }
 
 // Changes one byte of a valid file, or cuts the file off there.
