@@ -473,11 +473,8 @@ test "the first stand-in with two children gets a warning, and nothing else chan
 const stand_in_tree = "ann NA mom\nbo NA mom\nNA\nmom\n"
 
 test "a stand-in's warning comes once and first, however many pairs there are" {
-  expect kinship(
-    "ann bo mom NA --seed 1 --max-error 100",
-    stand_in_tree,
-    suspect_chromosomes,
-  ).stderr == stand_in_warning(3, "NA") + length_warning(3) + name_warning(2, "Y")
+  run = kinship("ann bo mom NA --seed 1 --max-error 100", stand_in_tree, suspect_chromosomes)
+  expect run.stderr == stand_in_warning(3, "NA") + length_warning(3) + name_warning(2, "Y")
 }
 
 test "a stand-in gets no warning if any input is refused" {
@@ -564,6 +561,11 @@ test "a least segment that rounds to 0 changes nothing" {
   expect kinship("{command} --min-segment {length}") == kinship(command)
 }
 
+const negative_segment = "--min-segment: can't be negative (see --help)"
+const long_segment = "--min-segment is longer than every chromosome"
+const long_cut = "--bands has a cut above the whole genome's length"
+
+// How a run in morgans ends, if it has one of the two mistakes of a length that's too long.
 fn too_long(mistake: Str) -> CommandResult {
   hint = "so centimorgans must be divided by 100, unless you add --centimorgans"
   refusal(1, "lengths: {mistake}. Lengths are in morgans, {hint}")
@@ -573,7 +575,7 @@ test "a least segment that fits no chromosome is refused for anyone, with no war
   names = each("ann bo", "dad mom")
   lengths = "1 2.86\n2 2.69\n{each("3", "X")} 2.23\n"
   expect kinship("{names} --seed 1 --max-error 0.05 --min-segment 7", lengths: lengths)
-    == too_long("--min-segment is longer than every chromosome")
+    == too_long(long_segment)
 }
 
 fn expect_wrong_value(option: Str, value: Str) {
@@ -663,7 +665,7 @@ test "a cut above the genome's length is refused for anyone, with no warning" {
   names = each("ann bo", "dad mom")
   lengths = "1 1\n{each("2", "X")} 0.5\n"
   expect kinship("{names} --seed 1 --max-error 0.05 --bands 1,1.500000001", lengths: lengths)
-    == too_long("--bands has a cut above the whole genome's length")
+    == too_long(long_cut)
 }
 
 test "cuts that are malformed, too low or out of order are a wrong command line" {
@@ -730,7 +732,7 @@ test "a percentile keeps the sampling going, and is withheld if the trials run o
   expect longer.exit_code == 0 and rows_of(longer.stdout).count(row => row.value is not none) == 10
 }
 
-test "percentiles and bands leave the first eight rows as they were" {
+test "percentiles and bands don't change the first eight rows" {
   options = each("--percentiles 5,50", "--bands 1,2", "--bands 1 --percentiles 50.00")
   command = "ann bo --seed 3 --max-error 0.01 --max-trials 2500"
   expect rows_of(kinship("{command} {options}").stdout)[..8] == rows_of(kinship(command).stdout)
@@ -805,7 +807,7 @@ test "third cousins can be compared with a test in its own unit" {
     == CommandResult { stdout }
 }
 
-test "the switch alone changes the lengths and their labels" {
+test "--centimorgans alone changes the lengths and their labels" {
   stdout = """
     a1 and b1, from 100 trials
                                estimate  standard error
@@ -867,7 +869,7 @@ test "a withheld length shows its error in centimorgans" {
     == withheld(stdout)
 }
 
-test "with the switch, the chromosome file is still in morgans, and gets its warning" {
+test "with --centimorgans, the chromosome file is still in morgans, and gets its warning" {
   stdout = """
     dad and son, from 1,000 trials
                                estimate  standard error
@@ -898,7 +900,7 @@ test "a length's error is held to the limit as it's shown, in centimorgans" {
   expect rows_of(longer.stdout).all(row => row.error is some(error) and error <= 0.5)
 }
 
-test "either unit counts the same segments and parts the totals alike, even halfway between two lengths" {
+test "either unit gives the same segments and bands, even halfway between two billionths" {
   // The second chromosome is often shared whole, so a billionth either way would show.
   (morgans, centimorgans) = each(
     ("0.07", "7"),
@@ -918,10 +920,8 @@ test "either unit counts the same segments and parts the totals alike, even half
 }
 
 test "a length that's too long in centimorgans is refused, with no advice to divide" {
-  (option, mistake) = each(
-    ("--min-segment 100.0000001", "--min-segment is longer than every chromosome"),
-    ("--bands 80,150.0000001", "--bands has a cut above the whole genome's length"),
-  )
+  (option, mistake) =
+    each(("--min-segment 100.0000001", long_segment), ("--bands 80,150.0000001", long_cut))
 
   command = "ann bo --seed 1 --max-error 5 {option}"
   expect kinship("{command} --centimorgans", lengths: short_chromosomes)
@@ -942,18 +942,10 @@ test "cuts that don't rise in their unit are a wrong command line, before any fi
     == refusal(2, "{message} (see --help)")
 }
 
-test "the switch takes no value, and lets no negative length through" {
-  expect_wrong_value("--centimorgans", "7")
-  expect kinship("ann bo --seed 1 --max-error 5 --centimorgans --min-segment -1e-323")
-    == refusal(2, "--min-segment: can't be negative (see --help)")
-}
-
-const negative_segment = "--min-segment: can't be negative (see --help)"
-const long_segment = "--min-segment is longer than every chromosome"
-const long_cut = "--bands has a cut above the whole genome's length"
+test "--centimorgans takes no value" { expect_wrong_value("--centimorgans", "7") }
 
 test "a negative least segment is refused, however small or large it is" {
-  length = each("-1e-400", "-0.001E-99999999999999999999", "-1e999")
+  length = each("-1e-323", "-1e-400", "-0.001E-99999999999999999999", "-1e999")
   unit = each("", " --centimorgans")
   expect kinship("ann bo --seed 1 --max-error 1 --min-segment {length}{unit}")
     == refusal(2, negative_segment)
@@ -1002,8 +994,8 @@ test "a length is judged by the number that's written, whatever its size and for
   is_too_long = digit > 0 and power_in_morgans >= if digit == 1 { 1 } else { 0 }
   rounds_to_zero = digit == 0 or power_in_morgans < if digit == 1 { -9 } else { -10 }
 
-  switch = if unit == :morgans { "" } else { " --centimorgans" }
-  command = "dad mom --seed 1 --max-error 1{switch}"
+  unit_option = if unit == :morgans { "" } else { " --centimorgans" }
+  command = "dad mom --seed 1 --max-error 1{unit_option}"
   for spelling in spellings_of(digit, power) {
     length = if is_signed { "-{spelling}" } else { copy spelling }
     least = kinship("{command} --min-segment {length}")
@@ -1014,7 +1006,7 @@ test "a length is judged by the number that's written, whatever its size and for
   }
 }
 
-test "the switch works wherever it stands" {
+test "--centimorgans works wherever it stands" {
   (start, options) = ("ann bo --seed 1 --max-error 5", "--min-segment 7 --bands 80,100")
   last = kinship("{start} {options} --centimorgans")
   expect last.exit_code == 0 and last.stdout.contains("at least 7 cM\n")
@@ -1023,7 +1015,7 @@ test "the switch works wherever it stands" {
   expect kinship("{start} --bands 80,100 --centimorgans --min-segment 7") == last
 }
 
-test "--help describes the switch" {
+test "--help describes --centimorgans" {
   expect run_line("--help").stdout
     .lines()
     .any(line => line.trim().starts_with("--centimorgans") and line.contains("cM"))
@@ -1044,7 +1036,7 @@ test "README.md's example weighs a total of 90 cM between second and third cousi
   expect run.exit_code == 0 and rows_of(run.stdout)[8..].filter_map(row => row.value) == values
 }
 
-test "the same question in morgans gets the answer that it always did" {
+test "README.md's example can be asked in morgans too" {
   (names, values) = each(
     ("eve finn", [0.8123, 1.9688, 3.503, 0.0478, 0.0425, 0.9097]),
     ("gus iris", [0.0, 0.4186, 1.218, 0.8169, 0.0814, 0.1017]),
