@@ -5,19 +5,23 @@ import ./ancestry { Parents }
 
 with scenarios
 
-const tree_file = "ann dad mom\nbo dad mom\ndad\nmom\n"
+pub const tree_file = "ann dad mom\nbo dad mom\ndad\nmom\n"
 const ann_and_bob = "dad\nmum\nann dad mum\nbob dad mum\n"
 const father_and_son = "dad\nson dad ?\n"
-const chromosome_file = "1 2\n2 0.5\n"
-const short_chromosomes = "1 1\n2 0.5\n"
+pub const chromosome_file = "1 2\n2 0.5\n"
+pub const short_chromosomes = "1 1\n2 0.5\n"
 
 // Runs `kinship tree lengths ARGUMENTS`, where those two files hold these texts.
-fn kinship(arguments: Str, tree: Str = tree_file, lengths: Str = chromosome_file) -> CommandResult {
+pub fn kinship(
+  arguments: Str,
+  tree: Str = tree_file,
+  lengths: Str = chromosome_file,
+) -> CommandResult {
   run_line("tree lengths {arguments}", tree, lengths)
 }
 
 // The same for a whole command line, which has to name the files itself.
-fn run_line(
+pub fn run_line(
   command_line: Str,
   tree: Str = tree_file,
   lengths: Str = chromosome_file,
@@ -29,7 +33,7 @@ fn run_line(
   outcome
 }
 
-fn refusal(exit_code: u8, message: Str) -> CommandResult {
+pub fn refusal(exit_code: u8, message: Str) -> CommandResult {
   CommandResult { exit_code, stderr: "kinship: {message}\n" }
 }
 
@@ -205,7 +209,7 @@ test "unrelated people share exactly nothing" {
 }
 
 // An escape, its one-character form, a bell, a delete and a change of direction.
-const controls = ["\u{1b}", "\u{9b}", "\u{7}", "\u{7f}", "\u{202e}"]
+pub const controls = ["\u{1b}", "\u{9b}", "\u{7}", "\u{7f}", "\u{202e}"]
 
 test "a control character in either name never reaches the terminal" {
   control = each(controls)
@@ -216,42 +220,6 @@ test "a control character in either name never reaches the terminal" {
     "a\u{fffd} and c\u{fffd}c aren't related in this tree, so they share exactly nothing.",
     "\u{fffd}b and c\u{fffd}c aren't related in this tree, so they share exactly nothing.",
   ]
-}
-
-test "a control character in a refusal is escaped" {
-  name = "x{each(controls)}"
-  (tree, lengths) = each(
-    (tree_file, chromosome_file),
-    ("{name} {name} ?", chromosome_file),
-    ("ann {name} ?", chromosome_file),
-    (tree_file, "{name} 1\n{name} 1"),
-  )
-
-  run = kinship("ann {name} --seed 1 --max-error 1", tree, lengths)
-  expect run.exit_code == 1 and run.stderr.contains("x\\") and not run.stderr.contains(name)
-}
-
-test "a loop is refused and shown, even if it's far from the chosen relatives" {
-  expect kinship("ann bo --seed 1 --max-error 1", "{tree_file}x y ?\ny ? z\nz x mom\n") == refusal(
-    1,
-    "tree: x is their own ancestor: x is a child of y, who is a child of z, who is a child of x",
-  )
-}
-
-test "a mistake in the input is reported before anything is printed" {
-  options = "--seed 1 --max-error 1"
-  expect kinship("ann bo cy {options}") == refusal(1, "tree: nobody is named cy")
-  expect run_line("tree tree ann bo {options}") == refusal(1, "tree: line 1: expected NAME LENGTH")
-  expect run_line("tree gone ann bo {options}") == refusal(2, "gone: no such file or folder")
-}
-
-test "siblings whose parents are numbered with # are refused, and not taken for strangers" {
-  tree = "#1\n#2\nann #1 #2\nbob #1 #2\n"
-  expect kinship("ann bob --seed 1 --max-error 0.01", tree, "1 2\n") == refusal(
-    1,
-    "tree: line 3: #1 is in a parent's place, but a name can't begin with #, "
-      + "and a comment there needs a space after its #",
-  )
 }
 
 test "a # that can't be a parent's name still starts a comment" {
@@ -561,30 +529,9 @@ test "a least segment that rounds to 0 changes nothing" {
   expect kinship("{command} --min-segment {length}") == kinship(command)
 }
 
-const negative_segment = "--min-segment: can't be negative (see --help)"
-const long_segment = "--min-segment is longer than every chromosome"
-const long_cut = "--bands has a cut above the whole genome's length"
-
-// How a run in morgans ends, if it has one of the two mistakes of a length that's too long.
-fn too_long(mistake: Str) -> CommandResult {
-  hint = "so centimorgans must be divided by 100, unless you add --centimorgans"
-  refusal(1, "lengths: {mistake}. Lengths are in morgans, {hint}")
-}
-
-test "a least segment that fits no chromosome is refused for anyone, with no warning" {
-  names = each("ann bo", "dad mom")
-  lengths = "1 2.86\n2 2.69\n{each("3", "X")} 2.23\n"
-  expect kinship("{names} --seed 1 --max-error 0.05 --min-segment 7", lengths: lengths)
-    == too_long(long_segment)
-}
-
-fn expect_wrong_value(option: Str, value: Str) {
+pub fn expect_wrong_value(option: Str, value: Str) {
   run = kinship("ann bo --seed 1 --max-error 0.05 {option}={value}")
   expect run.exit_code == 2 and run.stdout == "" and run.stderr.lines()[0].contains(option)
-}
-
-test "a least segment that's malformed or negative is a wrong command line" {
-  expect_wrong_value("--min-segment", each("", "7cM", "0,07", "nan", "inf", "-1", "-1e-12"))
 }
 
 test "a band that's impossible for fourth cousins still has an error" {
@@ -661,17 +608,6 @@ test "a band keeps the sampling going, and is withheld if the trials run out" {
   expect longer.exit_code == 0 and longer.stdout.starts_with("g and k, from 2,000 trials\n")
 }
 
-test "a cut above the genome's length is refused for anyone, with no warning" {
-  names = each("ann bo", "dad mom")
-  lengths = "1 1\n{each("2", "X")} 0.5\n"
-  expect kinship("{names} --seed 1 --max-error 0.05 --bands 1,1.500000001", lengths: lengths)
-    == too_long(long_cut)
-}
-
-test "cuts that are malformed, too low or out of order are a wrong command line" {
-  expect_wrong_value("--bands", each("", "1,", ",1", "1,,2", "1;2", "nan", "0", "-1", "90,80"))
-}
-
 test "the percentiles and the bands are exact for a parent and child" {
   stdout = """
     dad and son, from 1,000 trials, counting segments of at least 0.5 morgans
@@ -736,23 +672,6 @@ test "percentiles and bands don't change the first eight rows" {
   options = each("--percentiles 5,50", "--bands 1,2", "--bands 1 --percentiles 50.00")
   command = "ann bo --seed 3 --max-error 0.01 --max-trials 2500"
   expect rows_of(kinship("{command} {options}").stdout)[..8] == rows_of(kinship(command).stdout)
-}
-
-test "percentiles that are malformed, out of range or out of order are a wrong command line" {
-  value = each(
-    "",
-    "5,",
-    "5%",
-    "nan",
-    "0",
-    "-5",
-    "50,100",
-    "2.55",
-    "99.90000000000000001",
-    "5,5.0",
-    "50,5",
-  )
-  expect_wrong_value("--percentiles", value)
 }
 
 test "what a parent and child share is exact in centimorgans too" {
@@ -919,93 +838,6 @@ test "either unit gives the same segments and bands, even halfway between two bi
   }
 }
 
-test "a length that's too long in centimorgans is refused, with no advice to divide" {
-  (option, mistake) =
-    each(("--min-segment 100.0000001", long_segment), ("--bands 80,150.0000001", long_cut))
-
-  command = "ann bo --seed 1 --max-error 5 {option}"
-  expect kinship("{command} --centimorgans", lengths: short_chromosomes)
-    == refusal(1, "lengths: {mistake}")
-  expect kinship(command, lengths: short_chromosomes) == too_long(mistake)
-}
-
-test "cuts that don't rise in their unit are a wrong command line, before any file is read" {
-  options = each(
-    "--bands 0.9,0.8",
-    "--bands 90,80 --centimorgans",
-    "--bands 80,80.00000004 --centimorgans",
-    "--centimorgans --bands 0.00000004",
-  )
-
-  message = "--bands needs lengths above 0 that rise, with commas between them, such as 0.4,0.5"
-  expect run_line("gone gone ann bo --seed 1 --max-error 5 {options}")
-    == refusal(2, "{message} (see --help)")
-}
-
-test "--centimorgans takes no value" { expect_wrong_value("--centimorgans", "7") }
-
-test "a negative least segment is refused, however small or large it is" {
-  length = each("-1e-323", "-1e-400", "-0.001E-99999999999999999999", "-1e999")
-  unit = each("", " --centimorgans")
-  expect kinship("ann bo --seed 1 --max-error 1 --min-segment {length}{unit}")
-    == refusal(2, negative_segment)
-}
-
-test "a length is refused as too long, however large it is" {
-  length = each("1e300", "1e309", "1e999", "1e99999999999999999999")
-  (option, mistake) =
-    each(("--min-segment ", long_segment), ("--bands ", long_cut), ("--bands 80,", long_cut))
-
-  command = "ann bo --seed 1 --max-error 1 {option}{length}"
-  expect kinship(command) == too_long(mistake)
-  expect kinship("{command} --centimorgans") == refusal(1, "lengths: {mistake}")
-}
-
-test "a huge cut rises above a lower one, and no lower one can follow it" {
-  unit = each("", " --centimorgans")
-  command = "ann bo --seed 1 --max-error 1{unit} --bands"
-  expect kinship("{command} 1e300,1e999").exit_code == 1
-  expect kinship("{command} 1e999,1e300").exit_code == 2
-  expect kinship("{command} 1e999,1").exit_code == 2
-  expect kinship("{command} 1,inf").exit_code == 2
-}
-
-type Power = Int where -1000 <= it <= 1000
-
-// Ways to write a digit times a power of ten: with an exponent, in full, and with one that's large
-// but cancels out.
-fn spellings_of(digit: Int, power: Power) -> List<Text> {
-  zeros = "0".repeat(power.abs())
-  in_full = if power >= 0 { "{digit}{zeros}" } else { ".{zeros[1..]}{digit}" }
-  ["{digit}e{power}", in_full, "0.{"0".repeat(499)}{digit}E{power + 500}"]
-}
-
-// The right answers come from the digit and the power, and no F64 is involved.
-test "a length is judged by the number that's written, whatever its size and form" (
-  is_signed: Bool,
-  pick: u8,
-  power: Power,
-  unit: LengthUnit,
-) {
-  set_time_limit(120s)
-  digit = [1, 9, 0][Int(pick) % 3]
-  power_in_morgans = if unit == :morgans { Int(power) } else { power - 2 }
-  is_negative = is_signed and digit > 0
-  is_too_long = digit > 0 and power_in_morgans >= if digit == 1 { 1 } else { 0 }
-  rounds_to_zero = digit == 0 or power_in_morgans < if digit == 1 { -9 } else { -10 }
-
-  unit_option = if unit == :morgans { "" } else { " --centimorgans" }
-  command = "dad mom --seed 1 --max-error 1{unit_option}"
-  for spelling in spellings_of(digit, power) {
-    length = if is_signed { "-{spelling}" } else { copy spelling }
-    least = kinship("{command} --min-segment {length}")
-    expect least.exit_code == if is_negative { 2 } else if is_too_long { 1 } else { 0 }
-    expect least.stderr.contains(negative_segment) == is_negative
-    expect kinship("{command} --bands {length}").exit_code
-      == if is_negative or rounds_to_zero { 2 } else if is_too_long { 1 } else { 0 }
-  }
-}
-
 test "--centimorgans works wherever it stands" {
   (start, options) = ("ann bo --seed 1 --max-error 5", "--min-segment 7 --bands 80,100")
   last = kinship("{start} {options} --centimorgans")
@@ -1046,22 +878,6 @@ test "README.md's example can be asked in morgans too" {
   options = "--min-segment 0.07 --percentiles 5,50,95 --bands 0.8,1"
   run = kinship("{names} --seed 1 --max-error 0.02 {options}", example_tree, example_chromosomes)
   expect run.exit_code == 0 and rows_of(run.stdout)[8..].filter_map(row => row.value) == values
-}
-
-test "a wrong command line is refused" {
-  arguments = each(
-    "ann --seed 1 --max-error 1",
-    "ann ann --seed 1 --max-error 1",
-    "ann bo ann --seed 1 --max-error 1",
-    "ann bo --max-error 1",
-    "ann bo --seed 1",
-    "ann bo --seed 1 --max-error 0",
-    "ann bo --seed 1 --max-error nan",
-    "ann bo --seed 1 --max-error inf",  // This would let an unknown error through.
-    "ann bo --seed 1 --max-error 1 --max-trials 99",
-  )
-
-  expect kinship(arguments) is CommandResult { exit_code: 2, stdout: "", .. }
 }
 
 // Changes one byte of a valid file, or cuts the file off there.
