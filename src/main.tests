@@ -61,31 +61,12 @@ test "an estimate that's too uncertain is withheld, and the others are shown" {
 }
 
 // The parents of k are brother and sister.
-const inbred_tree = "g\nh\na g h\nb g h\nk a b\n"
+pub const inbred_tree = "g\nh\na g h\nb g h\nk a b\n"
 
-const human_chromosomes =
+pub const human_chromosomes =
   "1 2.86\n2 2.69\n3 2.23\n4 2.15\n5 2.04\n6 1.92\n7 1.87\n8 1.68\n9 1.66\n10 1.81\n11 1.58\n"
     + "12 1.75\n13 1.26\n14 1.20\n15 1.42\n16 1.34\n17 1.28\n18 1.18\n19 1.08\n20 1.08\n"
     + "21 0.63\n22 0.74\n"
-
-test "what an inbred child is certain to share with a parent is exact" {
-  stdout = """
-    a and k, from 1,000 trials
-                                  estimate     standard error
-    Fraction of DNA shared        0.62520      0.00069
-      standard deviation          0.02195      0.00050
-    Number of shared segments     22           0
-      standard deviation          0            0
-    Their total length (morgans)  35.45        0
-      standard deviation          0            0
-    Their mean length (morgans)   1.611363636  0
-    Chance of sharing any DNA     1            0
-
-    """
-
-  expect kinship("a k --seed 1 --max-error 0.001", inbred_tree, human_chromosomes)
-    == CommandResult { stdout }
-}
 
 test "the fraction that an inbred child shares with a parent can still be withheld" {
   stdout = """
@@ -105,25 +86,6 @@ test "the fraction that an inbred child shares with a parent can still be withhe
   tree = "dad\nmum\ngirl dad mum\nkid dad girl\n"
   expect kinship("kid dad --seed 1 --max-error 0.001 --max-trials 100", tree, short_chromosomes)
     == withheld(stdout)
-}
-
-test "nothing is exact for a grandparent, even through both parents" {
-  stdout = """
-    g and k, from 1,000 trials
-                                  estimate  standard error
-    Fraction of DNA shared        0.4290    0.0051
-      standard deviation          0.1623    0.0035
-    Number of shared segments     2.256     0.024
-      standard deviation          0.773     0.021
-    Their total length (morgans)  1.108     0.011
-      standard deviation          0.3564    0.0078
-    Their mean length (morgans)   0.4913    0.0068
-    Chance of sharing any DNA     0.9970    0.0030
-
-    """
-
-  expect kinship("g k --seed 1 --max-error 0.05", inbred_tree, short_chromosomes)
-    == CommandResult { stdout }
 }
 
 test "each pair gets the report that it would get alone" {
@@ -198,12 +160,6 @@ test "the cells, the trials and the exit code agree, with the limit at each erro
 
 test "the exit code is 0 if the last trial allowed brings every error within the limit" {
   expect kinship("ann bo --seed 1 --max-error 1 --max-trials 100").exit_code == 0
-}
-
-test "unrelated people share exactly nothing" {
-  expect kinship("dad mom --seed 1 --max-error 1e-9") == CommandResult {
-    stdout: "dad and mom aren't related in this tree, so they share exactly nothing.\n",
-  }
 }
 
 // An escape, its one-character form, a bell, a delete and a change of direction.
@@ -296,24 +252,6 @@ test "one of the pair isn't remote, even with just one child" {
     == CommandResult { stdout }
 }
 
-test "a chromosome that's shorter than the least segment drops out for a parent" {
-  stdout = """
-    ann and dad, from 1,000 trials, counting segments of at least 2 morgans
-                                  estimate  standard error
-    Fraction of DNA shared        0.4       0
-      standard deviation          0         0
-    Number of shared segments     1         0
-      standard deviation          0         0
-    Their total length (morgans)  2         0
-      standard deviation          0         0
-    Their mean length (morgans)   2         0
-    Chance of sharing any DNA     1         0
-
-    """
-
-  expect kinship("ann dad --seed 1 --max-error 0.01 --min-segment 2.0") == CommandResult { stdout }
-}
-
 test "a least segment that rounds to 0 changes nothing" {
   length = each("0", "0.0000000004", "-0", "-0.00e-400", "-0E999", "1e-400")
   command = "ann bo dad mom --seed 1 --max-error 0.05"
@@ -323,33 +261,6 @@ test "a least segment that rounds to 0 changes nothing" {
 pub fn expect_wrong_value(option: Str, value: Str) {
   run = kinship("ann bo --seed 1 --max-error 0.05 {option}={value}")
   expect run.exit_code == 2 and run.stdout == "" and run.stderr.lines()[0].contains(option)
-}
-
-test "a band that's impossible for fourth cousins still has an error" {
-  stdout = """
-    a4 and b4, from 1,000 trials, counting segments of at least 0.07 morgans
-                                         estimate  standard error
-    Fraction of DNA shared               0.00169   0.00012
-      standard deviation                 0.00246   0.00031
-    Number of shared segments            0.735     0.031
-      standard deviation                 0.970     0.038
-    Their total length (morgans)         0.1196    0.0086
-      standard deviation                 0.175     0.022
-    Their mean length (morgans)          0.1627    0.0046
-    Chance of sharing any DNA            0.481     0.016
-    Chance of a total below 0.05         0.519     0.016
-    Chance of a total from 0.05 to 0.07  0.0000    0.0030
-    Chance of a total from 0.07 to 0.3   0.341     0.015
-    Chance of a total of 0.3 or more     0.140     0.011
-
-    """
-
-  var tree = "g\nh\na0 g h\nb0 g h\n"
-  for n in 0..4 { tree.add("a{n + 1} a{n} ?\nb{n + 1} b{n} ?\n") }
-
-  options = "--min-segment 0.07 --bands 0.05,0.07,0.3"
-  expect kinship("a4 b4 --seed 1 --max-error 0.05 {options}", tree, human_chromosomes)
-    == CommandResult { stdout }
 }
 
 test "a whole chromosome can be exactly the least segment, and exactly on a cut" {
@@ -399,57 +310,6 @@ test "a band keeps the sampling going, and is withheld if the trials run out" {
   expect longer.exit_code == 0 and longer.stdout.starts_with("g and k, from 2,000 trials\n")
 }
 
-test "the percentiles and the bands are exact for a parent and child" {
-  stdout = """
-    dad and son, from 1,000 trials, counting segments of at least 0.5 morgans
-                                      estimate  standard error
-    Fraction of DNA shared            0.4       0
-      standard deviation              0         0
-    Number of shared segments         2         0
-      standard deviation              0         0
-    Their total length (morgans)      2         0
-      standard deviation              0         0
-    Their mean length (morgans)       1         0
-    Chance of sharing any DNA         1         0
-    Total at percentile 2.5           2         0
-    Total at percentile 50            2         0
-    Chance of a total below 1         0         0
-    Chance of a total from 1 to 2     0         0
-    Chance of a total from 2 to 2.5   1         0
-    Chance of a total of 2.5 or more  0         0
-
-    """
-
-  options = "--min-segment 0.50 --bands 1,2.0,2.5 --percentiles 2.5,50"
-  lengths = "1 1.5\n2 0.5\n3 0.499999999\n4 0.000000001\n"
-  expect kinship("dad son --seed 1 --max-error 0.01 {options}", father_and_son, lengths)
-    == CommandResult { stdout }
-}
-
-test "the percentiles and the bands are exact for an inbred child too" {
-  stdout = """
-    k and a, from 1,000 trials, counting segments of at least 1 morgans
-                                    estimate  standard error
-    Fraction of DNA shared          0.5010    0.0030
-      standard deviation            0.0956    0.0022
-    Number of shared segments       1         0
-      standard deviation            0         0
-    Their total length (morgans)    1         0
-      standard deviation            0         0
-    Their mean length (morgans)     1         0
-    Chance of sharing any DNA       1         0
-    Total at percentile 0.1         1         0
-    Total at percentile 99.9        1         0
-    Chance of a total below 1       0         0
-    Chance of a total of 1 or more  1         0
-
-    """
-
-  options = "--min-segment 1 --percentiles 0.1,99.9 --bands 1"
-  expect kinship("k a --seed 1 --max-error 0.05 {options}", inbred_tree, "1 1\n2 0.25\n")
-    == CommandResult { stdout }
-}
-
 test "a percentile keeps the sampling going, and is withheld if the trials run out" {
   (tree, lengths) = ("a b ?\nb c ?\nc d ?\nd e ?\ne\n", "1 2\n2 2\n")
   command = "a e --seed 1 --max-error 0.1 --percentiles 50,99.9"
@@ -463,33 +323,6 @@ test "percentiles and bands don't change the first eight rows" {
   options = each("--percentiles 5,50", "--bands 1,2", "--bands 1 --percentiles 50.00")
   command = "ann bo --seed 3 --max-error 0.01 --max-trials 2500"
   expect rows_of(kinship("{command} {options}").stdout)[..8] == rows_of(kinship(command).stdout)
-}
-
-test "what a parent and child share is exact in centimorgans too" {
-  stdout = """
-    dad and son, from 1,000 trials, counting segments of at least 7 cM
-                                               estimate      standard error
-    Fraction of DNA shared                     0.484234234   0
-      standard deviation                       0             0
-    Number of shared segments                  3             0
-      standard deviation                       0             0
-    Their total length (cM)                    215           0
-      standard deviation                       0             0
-    Their mean length (cM)                     71.666666667  0
-    Chance of sharing any DNA                  1             0
-    Total at percentile 2.5                    215           0
-    Total at percentile 50                     215           0
-    Chance of a total below 57                 0             0
-    Chance of a total from 57 to 215           0             0
-    Chance of a total from 215 to 215.0000001  1             0
-    Chance of a total of 215.0000001 or more   0             0
-
-    """
-
-  options = "--centimorgans --min-segment 7.0 --percentiles 2.5,50 --bands 57,215,215.0000001"
-  lengths = "1 1.5\n2 0.07\n3 0.069999999\n4 0.58\n"
-  expect kinship("dad son --seed 1 --max-error 0.01 {options}", father_and_son, lengths)
-    == CommandResult { stdout }
 }
 
 const cousins_tree = "g\nh\na0 g h\nb0 g h\na1 a0 ?\nb1 b0 ?\na2 a1 ?\nb2 b1 ?\na3 a2 ?\nb3 b2 ?\n"
