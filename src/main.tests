@@ -4,7 +4,7 @@ import server/scenarios { CommandResult, run_command }
 with scenarios
 
 pub const tree_file = "ann dad mom\nbo dad mom\ndad\nmom\n"
-const ann_and_bob = "dad\nmum\nann dad mum\nbob dad mum\n"
+pub const ann_and_bob = "dad\nmum\nann dad mum\nbob dad mum\n"
 pub const father_and_son = "dad\nson dad ?\n"
 pub const chromosome_file = "1 2\n2 0.5\n"
 pub const short_chromosomes = "1 1\n2 0.5\n"
@@ -39,26 +39,7 @@ pub const advice =
   "some estimates are withheld as too uncertain. To see them, raise --max-trials or --max-error"
 
 // How a run ends if it prints this, and some estimate in it is withheld.
-fn withheld(stdout: Str) -> CommandResult { CommandResult { ..refusal(3, advice), stdout } }
-
-// This also pins what seed 1 gives, so that a change can't quietly alter anyone's saved results.
-test "an estimate that's too uncertain is withheld, and the others are shown" {
-  stdout = """
-    ann and bo, from 2,000 trials
-                                  estimate  standard error
-    Fraction of DNA shared        0.5015    0.0032
-      standard deviation          0.1442    0.0021
-    Number of shared segments     withheld  0.030
-      standard deviation          withheld  0.022
-    Their total length (morgans)  1.8818    0.0092
-      standard deviation          0.4094    0.0063
-    Their mean length (morgans)   0.4682    0.0048
-    Chance of sharing any DNA     1.0000    0.0015
-
-    """
-
-  expect kinship("ann bo --seed 1 --max-error 0.01 --max-trials 2000") == withheld(stdout)
-}
+pub fn withheld(stdout: Str) -> CommandResult { CommandResult { ..refusal(3, advice), stdout } }
 
 // The parents of k are brother and sister.
 pub const inbred_tree = "g\nh\na g h\nb g h\nk a b\n"
@@ -67,26 +48,6 @@ pub const human_chromosomes =
   "1 2.86\n2 2.69\n3 2.23\n4 2.15\n5 2.04\n6 1.92\n7 1.87\n8 1.68\n9 1.66\n10 1.81\n11 1.58\n"
     + "12 1.75\n13 1.26\n14 1.20\n15 1.42\n16 1.34\n17 1.28\n18 1.18\n19 1.08\n20 1.08\n"
     + "21 0.63\n22 0.74\n"
-
-test "the fraction that an inbred child shares with a parent can still be withheld" {
-  stdout = """
-    kid and dad, from 100 trials
-                                  estimate  standard error
-    Fraction of DNA shared        withheld  0.010
-      standard deviation          withheld  0.0061
-    Number of shared segments     2         0
-      standard deviation          0         0
-    Their total length (morgans)  1.5       0
-      standard deviation          0         0
-    Their mean length (morgans)   0.75      0
-    Chance of sharing any DNA     1         0
-
-    """
-
-  tree = "dad\nmum\ngirl dad mum\nkid dad girl\n"
-  expect kinship("kid dad --seed 1 --max-error 0.001 --max-trials 100", tree, short_chromosomes)
-    == withheld(stdout)
-}
 
 test "each pair gets the report that it would get alone" {
   options = "--seed 4 --max-error 0.05"
@@ -116,50 +77,14 @@ test "seeds that differ only in their sign or their high bits give different res
   expect Set.of(runs.map(run => run.stdout)).size == seeds.size
 }
 
-test "a million trials are the most that run, unless more are asked for" {
-  set_time_limit(120s)
-  expect kinship("a c --seed 1 --max-error 1e-9", "a b ?\nb c ?\nc\n", "1 0.001").stdout
-    .starts_with("a and c, from 1,000,000 trials")
-}
-
-test "a withheld estimate sets the exit code, whichever pair it's in" {
-  names = each("ann bo dad", "ann dad bo", "dad ann bo")
-  expect kinship("{names} --seed 1 --max-error 1e-9 --max-trials 100").exit_code == 3
-}
-
 // A row of a printed table. The value is none if it's withheld, and the error if it's unknown.
-data Row { value: F64?, error: F64? }
+pub data Row { value: F64?, error: F64? }
 
-fn rows_of(stdout: Str) -> List<Row> {
+pub fn rows_of(stdout: Str) -> List<Row> {
   stdout.lines()[2..].map(line => {
     [.., value, error] = line.words().list() else panic("a row ends with two cells")
     Row { value: value.to_float(), error: error.to_float() }
   })
-}
-
-test "the cells, the trials and the exit code agree, with the limit at each error" {
-  // These differ in which estimates are the last to settle.
-  lengths = each(chromosome_file, "1 0.01", "1 12")
-  command = "ann bo --seed 1 --max-trials 1100 --max-error"
-  first_batch = rows_of(kinship("{command} 100", lengths: lengths).stdout)
-  for error in first_batch.filter_map(row => row.error) {
-    // A printed error is within 5% of the real one, so these are just below and just above it.
-    for limit in [error * 0.9, error * 1.1] {
-      run = kinship("{command} {limit}", lengths: lengths)
-      rows = rows_of(run.stdout)
-      expect rows.size == 8
-      expect rows.all(row => (row.value is not none) == (row.error is some(e) and e <= limit))
-      if rows.any(row => row.value is none) {
-        expect run.exit_code == 3 and run.stdout.contains("from 1,100 trials")
-      } else {
-        expect run.exit_code == 0 and run.stderr == ""
-      }
-    }
-  }
-}
-
-test "the exit code is 0 if the last trial allowed brings every error within the limit" {
-  expect kinship("ann bo --seed 1 --max-error 1 --max-trials 100").exit_code == 0
 }
 
 // An escape, its one-character form, a bell, a delete and a change of direction.
@@ -286,39 +211,6 @@ test "a whole chromosome can be exactly the least segment, and exactly on a cut"
     == CommandResult { stdout }
 }
 
-test "a band keeps the sampling going, and is withheld if the trials run out" {
-  stdout = """
-    g and k, from 1,000 trials
-                                       estimate  standard error
-    Fraction of DNA shared             0.4304    0.0084
-      standard deviation               0.2657    0.0055
-    Number of shared segments          0.889     0.013
-      standard deviation               0.413     0.013
-    Their total length (morgans)       0.2222    0.0037
-      standard deviation               0.1174    0.0022
-    Their mean length (morgans)        0.2499    0.0033
-    Chance of sharing any DNA          0.853     0.011
-    Chance of a total below 0.1        0.220     0.013
-    Chance of a total from 0.1 to 0.3  0.167     0.012
-    Chance of a total of 0.3 or more   withheld  0.015
-
-    """
-
-  command = "g k --seed 1 --max-error 0.0145 --min-segment 0 --bands 0.1,0.3"
-  expect kinship("{command} --max-trials 1000", inbred_tree, "1 0.3\n") == withheld(stdout)
-  longer = kinship(command, inbred_tree, "1 0.3\n")
-  expect longer.exit_code == 0 and longer.stdout.starts_with("g and k, from 2,000 trials\n")
-}
-
-test "a percentile keeps the sampling going, and is withheld if the trials run out" {
-  (tree, lengths) = ("a b ?\nb c ?\nc d ?\nd e ?\ne\n", "1 2\n2 2\n")
-  command = "a e --seed 1 --max-error 0.1 --percentiles 50,99.9"
-  short = kinship("{command} --max-trials 1000", tree, lengths)
-  expect short.exit_code == 3 and rows_of(short.stdout).find_where(row => row.value is none) == 9
-  longer = kinship(command, tree, lengths)
-  expect longer.exit_code == 0 and rows_of(longer.stdout).count(row => row.value is not none) == 10
-}
-
 test "percentiles and bands don't change the first eight rows" {
   options = each("--percentiles 5,50", "--bands 1,2", "--bands 1 --percentiles 50.00")
   command = "ann bo --seed 3 --max-error 0.01 --max-trials 2500"
@@ -390,37 +282,6 @@ test "a whole chromosome can be exactly the least segment and on a cut, in centi
   options = "--min-segment 50 --centimorgans --bands 50,150"
   expect kinship("ann bob --seed 2 --max-error 4 {options}", ann_and_bob, short_chromosomes)
     == CommandResult { stdout }
-}
-
-test "a withheld length shows its error in centimorgans" {
-  stdout = """
-    ann and bob, from 100 trials
-                               estimate  standard error
-    Fraction of DNA shared     withheld  0.018
-      standard deviation       withheld  0.012
-    Number of shared segments  withheld  0.11
-      standard deviation       withheld  0.075
-    Their total length (cM)    withheld  3.2
-      standard deviation       withheld  2.3
-    Their mean length (cM)     withheld  1.7
-    Chance of sharing any DNA  withheld  0.030
-
-    """
-
-  options = "--max-trials 100 --centimorgans"
-  expect kinship("ann bob --seed 2 --max-error 0.0001 {options}", ann_and_bob, short_chromosomes)
-    == withheld(stdout)
-}
-
-test "a length's error is held to the limit as it's shown, in centimorgans" {
-  command = "ann bo --seed 1 --max-error 0.5 --percentiles 50 --centimorgans"
-  short = kinship("{command} --max-trials 100")
-  expect short.exit_code == 3
-  expect rows_of(short.stdout).map(row => row.value is none)
-    == [false, false, false, false, true, true, true, false, true]
-  longer = kinship(command)
-  expect longer.exit_code == 0
-  expect rows_of(longer.stdout).all(row => row.error is some(error) and error <= 0.5)
 }
 
 test "either unit gives the same segments and bands, even halfway between two billionths" {
