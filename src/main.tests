@@ -1,4 +1,5 @@
-// These tests run the real main on a simulated machine.
+// The tests of the whole command are in command_tests/, with a file for each topic. They run the
+// real main on a simulated machine, through the helpers here.
 import server/scenarios { CommandResult, run_command }
 
 with scenarios
@@ -6,8 +7,20 @@ with scenarios
 pub const tree_file = "ann dad mom\nbo dad mom\ndad\nmom\n"
 pub const ann_and_bob = "dad\nmum\nann dad mum\nbob dad mum\n"
 pub const father_and_son = "dad\nson dad ?\n"
+
+// The parents of k are brother and sister.
+pub const inbred_tree = "g\nh\na g h\nb g h\nk a b\n"
+
 pub const chromosome_file = "1 2\n2 0.5\n"
 pub const short_chromosomes = "1 1\n2 0.5\n"
+
+pub const human_chromosomes =
+  "1 2.86\n2 2.69\n3 2.23\n4 2.15\n5 2.04\n6 1.92\n7 1.87\n8 1.68\n9 1.66\n10 1.81\n11 1.58\n"
+    + "12 1.75\n13 1.26\n14 1.20\n15 1.42\n16 1.34\n17 1.28\n18 1.18\n19 1.08\n20 1.08\n"
+    + "21 0.63\n22 0.74\n"
+
+// An escape, its one-character form, a bell, a delete and a change of direction.
+pub const controls = ["\u{1b}", "\u{9b}", "\u{7}", "\u{7f}", "\u{202e}"]
 
 // Runs `kinship tree lengths ARGUMENTS`, where those two files hold these texts.
 pub fn kinship(
@@ -35,47 +48,16 @@ pub fn refusal(exit_code: u8, message: Str) -> CommandResult {
   CommandResult { exit_code, stderr: "kinship: {message}\n" }
 }
 
+pub fn expect_wrong_value(option: Str, value: Str) {
+  run = kinship("ann bo --seed 1 --max-error 0.05 {option}={value}")
+  expect run.exit_code == 2 and run.stdout == "" and run.stderr.lines()[0].contains(option)
+}
+
 pub const advice =
   "some estimates are withheld as too uncertain. To see them, raise --max-trials or --max-error"
 
 // How a run ends if it prints this, and some estimate in it is withheld.
 pub fn withheld(stdout: Str) -> CommandResult { CommandResult { ..refusal(3, advice), stdout } }
-
-// The parents of k are brother and sister.
-pub const inbred_tree = "g\nh\na g h\nb g h\nk a b\n"
-
-pub const human_chromosomes =
-  "1 2.86\n2 2.69\n3 2.23\n4 2.15\n5 2.04\n6 1.92\n7 1.87\n8 1.68\n9 1.66\n10 1.81\n11 1.58\n"
-    + "12 1.75\n13 1.26\n14 1.20\n15 1.42\n16 1.34\n17 1.28\n18 1.18\n19 1.08\n20 1.08\n"
-    + "21 0.63\n22 0.74\n"
-
-test "each pair gets the report that it would get alone" {
-  options = "--seed 4 --max-error 0.05"
-  reports = ["ann bo", "ann dad", "bo dad"].map(pair => kinship("{pair} {options}").stdout)
-  expect kinship("ann bo dad {options}") == CommandResult { stdout: reports.join("\n") }
-  expect kinship("ann bo --seed 5 --max-error 0.05").stdout != reports[0]
-}
-
-test "four relatives make six pairs" {
-  lines =
-    kinship("d a c b --seed 1 --max-error 1", "a\nb\nc\nd\n").stdout.lines().map(line => copy line)
-  expect lines.filter(line => not line.is_empty()).map(line => copy line.first_bytes(7))
-    == ["d and a", "d and c", "d and b", "a and c", "a and b", "c and b"]
-}
-
-test "the order of the tree's lines doesn't change a report" {
-  command = "ann bo kid --seed 1 --max-error 1"
-  report = kinship(command, "{tree_file}kid ann ?\n")
-  expect report.exit_code == 0
-  expect kinship(command, "mom\nkid ann ?\nbo dad mom\ndad\nann dad mom\n") == report
-}
-
-test "seeds that differ only in their sign or their high bits give different results" {
-  seeds = [1, -1, 1 + (1 << 32), 1 + (1 << 62), Int.max_value(), Int.min_value()]
-  runs = seeds.map(seed => kinship("ann bo --seed {seed} --max-error 1"))
-  expect runs.all(run => run.exit_code == 0)
-  expect Set.of(runs.map(run => run.stdout)).size == seeds.size
-}
 
 // A row of a printed table. The value is none if it's withheld, and the error if it's unknown.
 pub data Row { value: F64?, error: F64? }
@@ -85,101 +67,6 @@ pub fn rows_of(stdout: Str) -> List<Row> {
     [.., value, error] = line.words().list() else panic("a row ends with two cells")
     Row { value: value.to_float(), error: error.to_float() }
   })
-}
-
-// An escape, its one-character form, a bell, a delete and a change of direction.
-pub const controls = ["\u{1b}", "\u{9b}", "\u{7}", "\u{7f}", "\u{202e}"]
-
-test "a control character in either name never reaches the terminal" {
-  control = each(controls)
-  (a, b, c) = ("a{control}", "{control}b", "c{control}c")
-  stdout = kinship("{a} {b} {c} --seed 1 --max-error 1", "{a}\n{b} {a} ?\n{c}\n").stdout
-  expect stdout.lines().filter(line => line.contains(" and ")) == [
-    "a\u{fffd} and \u{fffd}b, from 1,000 trials",
-    "a\u{fffd} and c\u{fffd}c aren't related in this tree, so they share exactly nothing.",
-    "\u{fffd}b and c\u{fffd}c aren't related in this tree, so they share exactly nothing.",
-  ]
-}
-
-test "a # that can't be a parent's name still starts a comment" {
-  tree = """
-    #name father mother
-    dad # a founder, #1 in the study
-    mum #
-    ann dad mum #eldest
-    twin#2 dad ? #half sibling
-
-    """
-
-  stdout = """
-    dad and twin#2, from 1,000 trials
-                                  estimate  standard error
-    Fraction of DNA shared        0.5       0
-      standard deviation          0         0
-    Number of shared segments     2         0
-      standard deviation          0         0
-    Their total length (morgans)  2         0
-      standard deviation          0         0
-    Their mean length (morgans)   1         0
-    Chance of sharing any DNA     1         0
-
-    """
-
-  expect kinship("dad twin#2 --seed 1 --max-error 0.01", tree, "1 1.5 #long\n#2 0.9\n3 0.5\n")
-    == CommandResult { stdout }
-}
-
-// Lines for this person and so many generations of their ancestors, none of whom are related.
-fn filled_in(name: Str, generations: Int) -> Text {
-  if generations == 0 { return "{name}\n" }
-  "{name} {name}f {name}m\n"
-    + filled_in("{name}f", generations - 1)
-    + filled_in("{name}m", generations - 1)
-}
-
-test "remote ancestors' parents are left out, but inbreeding above a common ancestor counts" {
-  stdout = """
-    a and b, from 12,000 trials
-                                  estimate  standard error
-    Fraction of DNA shared        0.07205   0.00078
-      standard deviation          0.08512   0.00072
-    Number of shared segments     1.1458    0.0099
-      standard deviation          1.0831    0.0080
-    Their total length (morgans)  0.2161    0.0023
-      standard deviation          0.2554    0.0022
-    Their mean length (morgans)   0.1886    0.0015
-    Chance of sharing any DNA     0.6708    0.0043
-
-    """
-
-  tree = "a x ?\nb y ?\nx top xm\ny top ym\ntop tf tm\ntf old ?\ntm old ?\n"
-  ancestors = filled_in("xm", 2) + filled_in("ym", 2) + filled_in("old", 2)
-  expect kinship("a b --seed 3 --max-error 0.01", tree + ancestors, short_chromosomes)
-    == CommandResult { stdout }
-}
-
-test "one of the pair isn't remote, even with just one child" {
-  stdout = """
-    k and kfm, from 7,000 trials
-                                  estimate  standard error
-    Fraction of DNA shared        0.2516    0.0017
-      standard deviation          0.14487   0.00088
-    Number of shared segments     1.7544    0.0099
-      standard deviation          0.8270    0.0075
-    Their total length (morgans)  0.7549    0.0052
-      standard deviation          0.4346    0.0026
-    Their mean length (morgans)   0.4303    0.0027
-    Chance of sharing any DNA     0.9469    0.0027
-
-    """
-
-  expect kinship("k kfm --seed 4 --max-error 0.01", filled_in("k", 4), short_chromosomes)
-    == CommandResult { stdout }
-}
-
-pub fn expect_wrong_value(option: Str, value: Str) {
-  run = kinship("ann bo --seed 1 --max-error 0.05 {option}={value}")
-  expect run.exit_code == 2 and run.stdout == "" and run.stderr.lines()[0].contains(option)
 }
 
 // Changes one byte of a valid file, or cuts the file off there.
