@@ -83,6 +83,31 @@ test "third cousins can be compared with a test in its own unit" {
     == CommandResult { stdout }
 }
 
+test "all of the options work together" {
+  stdout = """
+    a1 and b1, from 44,000 trials, counting segments of at least 7 cM
+                                      estimate  standard error
+    Fraction of DNA shared            0.11981   0.00032
+      standard deviation              0.06705   0.00023
+    Number of shared segments         3.0662    0.0068
+      standard deviation              1.4284    0.0048
+    Their total length (cM)           83.87     0.22
+      standard deviation              46.94     0.16
+    Their mean length (cM)            27.352    0.053
+    Chance of sharing any DNA         0.97730   0.00071
+    Total at percentile 2.5           7.6       1.9
+    Total at percentile 50            79.57     0.32
+    Total at percentile 95            168.18    0.65
+    Chance of a total below 100       0.6570    0.0023
+    Chance of a total of 100 or more  0.3430    0.0023
+
+    """
+
+  options = "--centimorgans --min-segment 7 --percentiles 2.5,50,95 --bands 100"
+  expect kinship("a1 b1 --seed 6 --max-error 2 {options}", cousins_tree, "1 2\n2 1\n3 0.5\n")
+    == CommandResult { stdout }
+}
+
 test "a whole chromosome can be exactly the least segment and on a cut, in centimorgans" {
   stdout = """
     ann and bob, from 1,000 trials, counting segments of at least 50 cM

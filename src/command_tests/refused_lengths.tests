@@ -6,6 +6,10 @@ import ../main { expect_wrong_value, kinship, refusal, run_line, short_chromosom
 with scenarios
 
 const negative_segment = "--min-segment: can't be negative (see --help)"
+
+const wrong_cuts =
+  "--bands needs lengths above 0 that rise, with commas between them, such as 0.4,0.5 (see --help)"
+
 const long_segment = "--min-segment is longer than every chromosome"
 const long_cut = "--bands has a cut above the whole genome's length"
 
@@ -38,9 +42,18 @@ test "cuts that don't rise in their unit are a wrong command line, before any fi
     "--centimorgans --bands 0.00000004",
   )
 
-  message = "--bands needs lengths above 0 that rise, with commas between them, such as 0.4,0.5"
-  expect run_line("gone gone ann bo --seed 1 --max-error 5 {options}")
-    == refusal(2, "{message} (see --help)")
+  expect run_line("gone gone ann bo --seed 1 --max-error 5 {options}") == refusal(2, wrong_cuts)
+}
+
+test "cuts that rise only in morgans are refused in centimorgans, even ahead of a loop" {
+  command = "tree gone a b --seed 1 --max-error 1 --bands 80,80.00000004"
+  expect run_line("{command} --centimorgans", "a a ?\nb\n") == refusal(2, wrong_cuts)
+  expect run_line(command, "a\nb\n") == refusal(2, "gone: no such file or folder")
+}
+
+test "a name that isn't in the tree is refused before a length that's too long" {
+  expect kinship("ann bo cy --seed 1 --max-error 1 {each("--min-segment", "--bands")} 7")
+    == refusal(1, "tree: nobody is named cy")
 }
 
 test "a huge cut rises above a lower one, and no lower one can follow it" {

@@ -11,6 +11,39 @@ test "each pair gets the report that it would get alone" {
   expect kinship("ann bo --seed 5 --max-error 0.05").stdout != reports[0]
 }
 
+test "three relatives get a report for each pair, from a tree with CR LF and a byte order mark" {
+  stdout = """
+    ann and bob, from 3,000 trials
+                                  estimate  standard error
+    Fraction of DNA shared        0.2536    0.0022
+      standard deviation          0.1184    0.0013
+    Number of shared segments     2.516     0.018
+      standard deviation          0.995     0.014
+    Their total length (morgans)  0.7608    0.0065
+      standard deviation          0.3551    0.0038
+    Their mean length (morgans)   0.3024    0.0028
+    Chance of sharing any DNA     0.9890    0.0019
+
+    ann and mum, from 1,000 trials
+                                  estimate  standard error
+    Fraction of DNA shared        0.5       0
+      standard deviation          0         0
+    Number of shared segments     2         0
+      standard deviation          0         0
+    Their total length (morgans)  1.5       0
+      standard deviation          0         0
+    Their mean length (morgans)   0.75      0
+    Chance of sharing any DNA     1         0
+
+    bob and mum aren't related in this tree, so they share exactly nothing.
+
+    """
+
+  tree = "\u{feff}bob\tdad\t?\r\nann dad mum\r\n\r\nmum\r\ndad\r\n"
+  expect kinship("ann bob mum --seed 5 --max-error 0.02", tree, short_chromosomes)
+    == CommandResult { stdout }
+}
+
 test "four relatives make six pairs" {
   lines =
     kinship("d a c b --seed 1 --max-error 1", "a\nb\nc\nd\n").stdout.lines().map(line => copy line)

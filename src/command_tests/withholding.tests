@@ -45,6 +45,48 @@ test "the fraction that an inbred child shares with a parent can still be withhe
     == withheld(stdout)
 }
 
+test "the trials can run out partway through a batch, and withhold just the number of segments" {
+  stdout = """
+    a and b, from 2,345 trials
+                                  estimate  standard error
+    Fraction of DNA shared        0.5587    0.0031
+      standard deviation          0.1504    0.0021
+    Number of shared segments     withheld  0.019
+      standard deviation          withheld  0.016
+    Their total length (morgans)  1.2603    0.0050
+      standard deviation          0.2432    0.0044
+    Their mean length (morgans)   0.4486    0.0039
+    Chance of sharing any DNA     1.0000    0.0013
+
+    """
+
+  tree = "g\nh\nx g h\ny g h\na x y\nb x y\n"
+  expect kinship("a b --seed 8 --max-error 0.012 --max-trials 2345", tree, short_chromosomes)
+    == withheld(stdout)
+}
+
+test "if distant cousins shared no segment, its mean length is withheld, with an unknown error" {
+  stdout = """
+    a12 and b12, from 1,500 trials
+                                  estimate  standard error
+    Fraction of DNA shared        0.0000    0.0010
+      standard deviation          0.000     0.013
+    Number of shared segments     0.0000    0.0020
+      standard deviation          withheld  0.077
+    Their total length (morgans)  0.0000    0.0020
+      standard deviation          0.000     0.026
+    Their mean length (morgans)   withheld  unknown
+    Chance of sharing any DNA     0.0000    0.0020
+
+    """
+
+  var tree = "root\na0 root ?\nb0 root ?\n"
+  for n in 0..12 { tree.add("a{n + 1} a{n} ?\nb{n + 1} b{n} ?\n") }
+
+  expect kinship("a12 b12 --seed 7 --max-error 0.05 --max-trials 1500", tree, "1 1\n")
+    == withheld(stdout)
+}
+
 test "the cells, the trials and the exit code agree, with the limit at each error" {
   // These differ in which estimates are the last to settle.
   lengths = each(chromosome_file, "1 0.01", "1 12")
