@@ -1,4 +1,5 @@
 import random
+import ./drawn_trees { pedigree_of, tree_of }
 import ./exact_model
 
 const three_generations = """
@@ -94,14 +95,7 @@ type Person = Int where 0 <= it < 5
 
 // Five people, whose parents come before them. Any other parent is taken to be unknown.
 fn small_tree(links: [(Person, Person); 5]) -> Pedigree {
-  var text = ""
-  for child, (father, mother) in links {
-    text.add("p{child} ")
-    text.add(if father < child { "p{father} " } else { "? " })
-    text.add(if mother < child and mother != father { "p{mother}\n" } else { "?\n" })
-  }
-
-  pedigree.read(text)
+  pedigree_of(tree_of(5, child => (Int(links[child].0), Int(links[child].1))))
 }
 
 test "any small tree, however inbred, agrees with the exact model" (
@@ -176,15 +170,6 @@ fn Link.parent(self, child: Int, size: Int, edit unused: Int) -> Int? {
   }
 }
 
-fn family_in(tree: [Parents], first: Int, second: Int) -> Family {
-  lines = List.filled_by(tree.size, person => {
-    words = [tree[person].father, tree[person].mother].map(known => known.map(n => "{n}") else "?")
-    "{person} {words.join(" ")}"
-  })
-
-  Family.of(pedigree.read(lines.join("\n")), first, second)
-}
-
 // Adds this person's ancestors and then the person, father's side first, unless they're listed.
 fn add_lineage(edit people: List<Int>, tree: [Parents], known: Int?) {
   person = known else return
@@ -219,7 +204,7 @@ test "trials go through just those who are left once every remote ancestor's par
     })
 
     people = with_ancestors(cut, [first, second])
-    family = family_in(tree, first, second)
+    family = Family.of(pedigree_of(tree), first, second)
     expect family.first == people.find(first) and family.second == people.find(second)
     expect family.members == people.map(person => Parents {
       father: place_in(people, cut[person].father),
@@ -235,7 +220,7 @@ test "nobody who's left out of the trials could have changed a true value" (
   links: [(Link, Link); 7],
 ) {
   tree = spreading_tree(links)
-  family = family_in(tree, 0, 1)
+  family = Family.of(pedigree_of(tree), 0, 1)
   whole = exact_model.sharing(tree, 0, 1, [0.2])
   kept = exact_model.sharing(family.members, family.first, family.second, [0.2])
   expect kept.chance_of_none.is_near(whole.chance_of_none, 1e-9)

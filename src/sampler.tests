@@ -1,3 +1,4 @@
+import ./drawn_trees { pedigree_of, tree_of }
 import ./exact_model
 import ./pedigree
 
@@ -228,14 +229,10 @@ test "the errors allow for a rare stretch with one copy more or less, whatever i
 // Person 0 has unknown parents, and the parents of each later one are picked from those before
 // them. If both picks are the same person, the mother is unknown.
 fn close_family(picks: [(u8, u8)]) -> pedigree.Pedigree {
-  var text = "0\n"
-  for index, pick in picks {
-    child = index + 1
-    (father, mother) = (Int(pick.0) % child, Int(pick.1) % child)
-    text.add(if father == mother { "{child} {father} ?\n" } else { "{child} {father} {mother}\n" })
-  }
-
-  pedigree.read(text)
+  pedigree_of(tree_of(picks.size + 1, child => {
+    if child == 0 { return (0, 0) }
+    (Int(picks[child - 1].0) % child, Int(picks[child - 1].1) % child)
+  }))
 }
 
 test "the errors allow for whatever one switch can change, in any small tree" (

@@ -1,7 +1,7 @@
 // Files that are probably mistakes, which are used as they're written, with a warning.
 import random
 import server/scenarios { CommandResult }
-import ../ancestry { Parents }
+import ../drawn_trees { lines_for, plain_names, tree_of }
 import ../main { advice, controls, father_and_son, kinship, refusal, run_line, short_chromosomes }
 
 with scenarios
@@ -135,25 +135,6 @@ table Spelling   | word: Str  | is_stand_in: Bool {
   longer_unknown | "unknown2" | false
 }
 
-// A parent is unknown unless their pick is an earlier person, and not the other parent.
-fn parents_from(picks: [(u8, u8)]) -> List<Parents> {
-  List.filled_by(picks.size, child => {
-    (father, mother) = (Int(picks[child].0) % (child + 1), Int(picks[child].1) % (child + 1))
-    Parents {
-      father: if father < child { father } else { none },
-      mother: if mother < child and mother != father { mother } else { none },
-    }
-  })
-}
-
-fn lines_for(tree: [Parents], names: [Text]) -> List<Text> {
-  List.filled_by(tree.size, person => {
-    father = tree[person].father.map(parent => names[parent]) else "?"
-    mother = tree[person].mother.map(parent => names[parent]) else "?"
-    "{names[person]} {father} {mother}"
-  })
-}
-
 test "the first stand-in with two children gets a warning, and nothing else changes" (
   picks: [(u8, u8); 8],
   seed: Int,
@@ -164,10 +145,12 @@ test "the first stand-in with two children gets a warning, and nothing else chan
   rng.shuffle(edit spellings)
   rng.shuffle(edit order)
 
+  // A parent is as likely to be unknown as to be any one earlier person.
+  parents =
+    tree_of(8, child => (Int(picks[child].0) % (child + 1), Int(picks[child].1) % (child + 1)))
+
   // The last two people are compared, so theirs are the only names in the report.
-  parents = parents_from(picks)
-  plain_names = List.filled_by(8, person => "p{person}")
-  names = spellings[..6].map(spelling => copy spelling.word) + plain_names[6..]
+  names = spellings[..6].map(spelling => copy spelling.word) + plain_names(8)[6..]
   first_line = order.find_where(
     person => person < 6
       and spellings[person].is_stand_in
@@ -177,7 +160,7 @@ test "the first stand-in with two children gets a warning, and nothing else chan
   warning = first_line.map(index => stand_in_warning(index + 2, names[order[index]])) else ""
   limit = if is_withheld { 1e-9 } else { 100.0 }
   command = "p6 p7 --seed 1 --max-trials 100 --max-error {limit}"
-  plain = kinship(command, lines_for(parents, plain_names).join("\n"), "X 0.5\n")
+  plain = kinship(command, lines_for(parents, plain_names(8)).join("\n"), "X 0.5\n")
   expect plain.exit_code is 0 | 3
 
   lines = lines_for(parents, names)
