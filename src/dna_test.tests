@@ -1,21 +1,21 @@
-fn least(text: Str) -> GivenMinSegment { GivenLength.read(text) else panic("it's a number") }
+import ./lengths { given }
 
 fn cuts_of(text: Str) -> GivenCuts { GivenCuts.read(text) else panic("they're numbers") }
 
 test "the least segment is rounded, and may then be as long as the longest chromosome" {
   chromosomes = genome.read("1 0.5\n2 2.86\n3 1")
-  expect min_segment_for(least("0.0000000004"), :morgans, chromosomes) == 0
-  expect min_segment_for(least("0.0000000006"), :morgans, chromosomes) == 1
-  expect min_segment_for(least("2.8600000004"), :morgans, chromosomes) == 2_860_000_000
-  expect min_segment_for(least("286.00000004"), :centimorgans, chromosomes) == 2_860_000_000
+  expect min_segment_for(given("0.0000000004"), :morgans, chromosomes) == 0
+  expect min_segment_for(given("0.0000000006"), :morgans, chromosomes) == 1
+  expect min_segment_for(given("2.8600000004"), :morgans, chromosomes) == 2_860_000_000
+  expect min_segment_for(given("286.00000004"), :centimorgans, chromosomes) == 2_860_000_000
   (text, unit) = each(
     ("2.860000001", LengthUnit.morgans),
     ("7", LengthUnit.morgans),
     ("286.0000001", LengthUnit.centimorgans),
   )
-  expect min_segment_for(least(text), unit, chromosomes) fails Problem.segment_too_long
+  expect min_segment_for(given(text), unit, chromosomes) fails Problem.segment_too_long
   expect min_segment_for(
-    least(each("7e6", "1e20", "1e308")),
+    given(each("7e6", "1e20", "1e308")),
     unit,
     chromosomes,
   ) fails Problem.segment_too_long
@@ -57,8 +57,8 @@ test "any cuts are refused or used, and never cause a panic" (
   numbers: List<F64>,
   unit: LengthUnit,
 ) {
-  given = GivenCuts.read(numbers.map(number => "{number.abs()}").join(",")) else return
-  if not given.rise_in(unit) { return }
-  cuts = cuts_for(given, unit, genome.read("1 1000000")) catch :cut_too_long { return }
+  asked = GivenCuts.read(numbers.map(number => "{number.abs()}").join(",")) else return
+  if not asked.rise_in(unit) { return }
+  cuts = cuts_for(asked, unit, genome.read("1 1000000")) catch :cut_too_long { return }
   expect cuts.size == numbers.size
 }

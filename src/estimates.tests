@@ -4,6 +4,11 @@ fn moments_of(values: [F64]) -> Moments {
   moments
 }
 
+// The mean of two trials that are `error` either side of `value` has that standard error.
+pub fn estimate_with(value: F64, error: F64) -> Estimate {
+  moments_of([value - error, value + error]).mean(0.0)
+}
+
 fn Estimate.is_near(self, value: F64, standard_error: F64) -> Bool {
   @value.is_near(value, 1e-6) and @standard_error.is_near(standard_error, 1e-6)
 }

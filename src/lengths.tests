@@ -1,4 +1,4 @@
-fn given(text: Str) -> GivenLength { GivenLength.read(text) else panic("it's a number") }
+pub fn given(text: Str) -> GivenLength { GivenLength.read(text) else panic("it's a number") }
 
 test "a length may be written in any of a number's forms, in either unit" {
   text = each("7", "7.", "7.0", "+7", "0007", "70e-1", ".7E1", "+.07e+2", "7.e0", "700000e-5")

@@ -1,20 +1,12 @@
-import ./estimates { Moments }
-
-// The mean of two trials that are `error` either side of `value` has that standard error.
-fn estimate(value: F64, error: F64) -> Estimate {
-  var moments = Moments.new()
-  moments.add(value - error)
-  moments.add(value + error)
-  moments.mean(0.0)
-}
+import ./estimates { estimate_with }
 
 test "a value has as many places as its error" {
-  expect value_text(estimate(3.14159, 0.0123), 1.0) == "3.142"
+  expect value_text(estimate_with(3.14159, 0.0123), 1.0) == "3.142"
   expect error_text(0.0123, 1.0) == "0.012"
-  expect value_text(estimate(3141.59, 123.4), 200.0) == "3142"
+  expect value_text(estimate_with(3141.59, 123.4), 200.0) == "3142"
   expect error_text(123.4, 200.0) == "123"
-  expect value_text(estimate(0.5, 0.0), 1.0) == "0.5"
-  expect value_text(estimate(35.123456789, 0.0), 1.0) == "35.123456789"
+  expect value_text(estimate_with(0.5, 0.0), 1.0) == "0.5"
+  expect value_text(estimate_with(35.123456789, 0.0), 1.0) == "35.123456789"
   expect error_text(0.0, 1.0) == "0"
 }
 
@@ -43,8 +35,8 @@ test "a withheld estimate shows its error, but not its value" {
   sample = Sample {
     trials: 2000,
     findings: [
-      sampler.Finding { measure: :fraction, estimate: estimate(0.25, 0.005) },
-      sampler.Finding { measure: :segments, estimate: estimate(41.0, 0.5) },
+      sampler.Finding { measure: :fraction, estimate: estimate_with(0.25, 0.005) },
+      sampler.Finding { measure: :segments, estimate: estimate_with(41.0, 0.5) },
     ],
   }
 
@@ -91,7 +83,10 @@ test "a report in centimorgans says so, and has its cuts and least segment in th
 
   sample = Sample {
     trials: 2000,
-    findings: measures.map(measure => sampler.Finding { measure, estimate: estimate(1.0, 0.0) }),
+    findings: measures.map(measure => sampler.Finding {
+      measure,
+      estimate: estimate_with(1.0, 0.0),
+    }),
     min_segment: 70_000_000,
     unit: :centimorgans,
   }

@@ -1,4 +1,5 @@
 import ./drawn_trees { pedigree_of, tree_of }
+import ./estimates { estimate_with }
 import ./exact_model
 import ./pedigree
 
@@ -31,19 +32,11 @@ test "sampling stops after the first batch that brings every error within the li
   expect not earlier.is_within(0.01)
 }
 
-// An estimate whose standard error is exactly `error`.
-fn estimate_with(error: F64) -> Estimate {
-  var moments = Moments.new()
-  moments.add(-error)
-  moments.add(error)
-  moments.mean(0.0)
-}
-
 test "any one estimate that's above the limit keeps the sampling going" {
   worst = each(usual_measures)
   findings = usual_measures.map(measure => Finding {
     measure,
-    estimate: estimate_with(if measure == worst { 2.0 } else { 1.0 }),
+    estimate: estimate_with(0.0, if measure == worst { 2.0 } else { 1.0 }),
   })
 
   expect not Sample { trials: 1000, findings }.is_within(1.999)
@@ -371,6 +364,16 @@ test "over many seeds, each estimate misses the truth by as much as its standard
   }
 }
 
+// This counts a miss that's NaN too.
+fn count_beyond(errors: F64, by_seed: [F64]) -> Int {
+  by_seed.count(miss => not miss.abs() <= errors)
+}
+
+// At most 2% of the seeds may miss the truth by more than three standard errors.
+fn expect_few_far_misses(by_seed: [F64]) {
+  expect 100 * count_beyond(3.0, by_seed) <= 2 * by_seed.size
+}
+
 // Half cousins, for whom some outcome comes up in only about 3 to 20 of the trials.
 table RareCase       | degree: Int | lengths: Str   | trials: TrialLimit {
   fifth_cousins      | 5           | "1 1"          | 1000
@@ -387,7 +390,7 @@ test "when an outcome is rare, at most 2% of seeds miss the truth by three stand
   set_time_limit(120s)
   case = each(RareCase.all)
   for by_seed in misses(half_cousins(case.degree), case.lengths, settings(1e-9, case.trials), 400) {
-    expect by_seed.count(miss => not miss.abs() <= 3.0) <= 8
+    expect_few_far_misses(by_seed)
   }
 }
 
@@ -414,7 +417,7 @@ fn expect_honest_errors(tree: Str, lengths: Str, trials: TrialLimit) {
   long_run = sample(relatives(tree), genome.read(lengths), settings(1e-9, 1000 * trials, -1))
   answers = usual_measures.map(measure => long_run.get(measure).0)
   for by_seed in misses_from(answers, tree, lengths, settings(1e-9, trials), 400) {
-    expect by_seed.count(miss => not miss.abs() <= 3.0) <= 8
+    expect_few_far_misses(by_seed)
   }
 }
 
@@ -490,12 +493,12 @@ test "with all three options, at most 2% of seeds miss any row's truth by three 
   long_run = sample(relatives(case.tree), genome.read(case.lengths), long)
   answers = long_run.findings.map(finding => value_of(finding.estimate))
   for row, by_seed in misses_from(answers, case.tree, case.lengths, asked, 400) {
-    expect by_seed.count(miss => not miss.abs() <= 3.0) <= 8
+    expect_few_far_misses(by_seed)
 
     // A percentile misses by one, two or three errors no more often than on a bell curve.
     if long_run.findings[row].measure is :total_at(_) {
       for (errors, seeds) in [(1.0, 127), (2.0, 18), (3.0, 1)] {
-        expect by_seed.count(miss => not miss.abs() <= errors) <= seeds
+        expect count_beyond(errors, by_seed) <= seeds
       }
     }
   }
