@@ -20,6 +20,8 @@ pub fn Estimate.value_within(self, limit: ErrorLimit) -> F64? {
   if @standard_error <= limit { @value } else { none }
 }
 
+pub fn Estimate.is_withheld(self, limit: ErrorLimit) -> Bool { @value_within(limit) is none }
+
 // The same estimate in another unit.
 pub fn Estimate.times(self, factor: F64) -> Estimate {
   Estimate { value: @value * factor, standard_error: @standard_error * factor }

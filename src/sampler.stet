@@ -86,11 +86,11 @@ pub spec fn withholds_nothing(sample: Sample, limit: ErrorLimit) -> Bool {
 pub fn Sample.is_within(self, limit: ErrorLimit) -> Bool {
   claim result == withholds_nothing(self, limit)
 
-  @findings.all(finding => finding.estimate.standard_error <= limit)
+  @first_withheld(limit) is none
 }
 
 fn Sample.first_withheld(self, limit: ErrorLimit) -> Measure? {
-  @findings.first_where(finding => finding.estimate.value_within(limit) is none)?.measure
+  @findings.first_where(finding => finding.estimate.is_withheld(limit))?.measure
 }
 
 pub fn sample(family: Family, chromosomes: Genome, settings: Settings) -> Sample {
@@ -117,7 +117,11 @@ pub fn sample(family: Family, chromosomes: Genome, settings: Settings) -> Sample
 
   surprise = surprise_for(family, chromosomes)
   measures = settings.measures()
-  var tally = Tally.new(chromosomes, settings), trials = 0, unsettled = Measure.fraction
+  var tally = Tally.new(chromosomes, settings), trials = 0
+
+  // There may be thousands of measures, and one that's withheld is reason enough to go on. So the
+  // one that was last found withheld is looked at first. Until then, any measure will do.
+  var unsettled = measures[0]
   loop {
     count = min(batch_size, settings.max_trials - trials)
     for shared in run_trials(family, chromosomes, settings, trials, count) {
@@ -126,9 +130,7 @@ pub fn sample(family: Family, chromosomes: Genome, settings: Settings) -> Sample
 
     trials += count
     is_last = trials == settings.max_trials
-
-    // There may be thousands of measures, and one that's above the limit is reason enough to go on.
-    if not is_last and tally.estimate(unsettled, surprise).standard_error > settings.max_error {
+    if not is_last and tally.estimate(unsettled, surprise).is_withheld(settings.max_error) {
       continue
     }
 
@@ -183,9 +185,9 @@ type Tally {
   total_length: Moments = Moments.new(),
   segment_length: PerItem = PerItem.new(),
   has_any: Moments = Moments.new(),
-  totals: Ranking? = none,  // These take memory, so they're only kept for percentiles.
-  bands: BandCounts = BandCounts.new([]),
-  unit: LengthUnit = :morgans,  // This is for the estimates. Trials are always added up in morgans.
+  totals: Ranking?,  // These take memory, so they're only kept for percentiles.
+  bands: BandCounts,
+  unit: LengthUnit,  // This is for the estimates. Trials are always added up in morgans.
 }
 
 fn Tally.new(chromosomes: Genome, settings: Settings) -> Tally {

@@ -130,7 +130,7 @@ test "no error is less than one more trial with the longest segment would move i
   millimorgans: List<u8>,
 ) {
   chromosomes = genome.read(uneven_chromosomes)
-  var tally = Tally {}
+  var tally = Tally.new(chromosomes, settings(1.0, 100))
   for _ in 0..100 { tally.add(Shared {}, chromosomes) }
   for length in millimorgans.filter(length => length > 0) {
     tally.add(Shared { segments: 1, length: Int(length) * 1_000_000 }, chromosomes)
@@ -179,7 +179,7 @@ fn expect_errors_allow_for(
   start: Int,
   end: Int,
 ) {
-  var tally = Tally {}
+  var tally = Tally.new(chromosomes, settings(1.0, 100))
   for _ in 0..100 { tally.add(change.outcome(chromosomes, 0, 0), chromosomes) }
 
   var once = copy tally, three_times = copy tally
