@@ -6,6 +6,8 @@ import graph
 // An unknown parent is none.
 pub data Parents { father: Int?, mother: Int? }
 
+pub const unknown_parents = Parents { father: none, mother: none }
+
 // Each of these people is a child of the next, and the last of them is the first again.
 pub data Loop { people: List<Int> }
 
@@ -111,8 +113,6 @@ spec fn have_common_ancestor(tree: [Parents], first: Int, second: Int) -> Bool {
     descends_from(tree, first, ancestor) and descends_from(tree, second, ancestor)
   }
 }
-
-const unknown_parents = Parents { father: none, mother: none }
 
 // Whether parents come before their children.
 fn is_in_order(tree: [Parents]) -> Bool {

@@ -19,9 +19,7 @@ test "a tree is refused just when someone is their own ancestor" (links: [(Perso
 }
 
 test "is_loop rejects what only looks like a loop" {
-  tree = [Parents { father: 1, mother: 2 }, Parents { father: 0, mother: none }, founder]
+  tree = [Parents { father: 1, mother: 2 }, Parents { father: 0, mother: none }, unknown_parents]
   expect is_loop(tree, [0, 1, 0])
   expect not is_loop(tree, each<List<Int>>([], [0], [0, 0], [0, 1], [0, 2, 0], [3, 3]))
 }
-
-const founder = Parents { father: none, mother: none }

@@ -25,6 +25,10 @@ pub fn Family.of(tree: Pedigree, first: Int, second: Int) -> Family {
 
   whole = Family.with_every_ancestor(tree.parents, first, second)
   trimmed = ancestry.without_remote_parents(whole.members, whole.first, whole.second)
+
+  // Those who were cut off are still in `trimmed`, though they're no longer ancestors. Listing the
+  // family again drops them, so that they take no time and no random numbers. A seed then gives the
+  // same digits as for a tree that never had them.
   Family.with_every_ancestor(trimmed, whole.first, whole.second)
 }
 

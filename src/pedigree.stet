@@ -108,7 +108,7 @@ fn number_people(people: [Record]) -> Map<Text, Int> {
 
 fn read_parents(person: Record, numbers: Map<Text, Int>) -> Parents {
   match person.words {
-    [_] => Parents { father: none, mother: none }
+    [_] => ancestry.unknown_parents
     [_, father, mother] => Parents {
       father: find_parent(father, numbers, person.line),
       mother: find_parent(mother, numbers, person.line),
