@@ -63,7 +63,9 @@ pub fn GivenCuts.rise_in(self, unit: LengthUnit) -> Bool {
 }
 
 fn rises_once_rounded(low: F64, high: F64) -> Bool {
-  low < high and (genome.to_units(high) is none or genome.to_units(high) != genome.to_units(low))
+  low < high
+    and (genome.to_billionths(high) is none
+      or genome.to_billionths(high) != genome.to_billionths(low))
 }
 
 pub type Problem = segment_too_long | cut_too_long

@@ -3,10 +3,10 @@ import ./records { Record }
 
 // A length of one morgan averages one switch in each generation. Places on a chromosome are whole
 // billionths of a morgan, so that lengths add up exactly.
-pub const units_per_morgan = 1_000_000_000
+pub const billionths_per_morgan = 1_000_000_000
 
 // A million morgans. Up to here, an F64 holds every place exactly.
-const max_length = 1_000_000 * units_per_morgan
+const max_length = 1_000_000 * billionths_per_morgan
 
 pub type Length = Int where 1 <= it <= max_length
 
@@ -77,7 +77,8 @@ pub fn read(text: Str) -> Genome {
 // Each kind of warning is given once, for the first chromosome that calls for it.
 fn warnings_for(chromosomes: [Record], lengths: [Length]) -> List<Warning> {
   var warnings = List<Warning>()
-  if lengths.find_where(length => length > max_likely_morgans * units_per_morgan) is some(index) {
+  max_likely = max_likely_morgans * billionths_per_morgan
+  if lengths.find_where(length => length > max_likely) is some(index) {
     warnings.push(:very_long(chromosomes[index].line))
   }
 
@@ -92,12 +93,14 @@ fn is_sex_chromosome(name: Str) -> Bool { sex_chromosomes.has(name.lower_ascii()
 
 pub fn Genome.longest(self) -> Length { @lengths.max() else panic("a genome has a chromosome") }
 
-pub fn to_morgans(length: Int) -> F64 { F64(length) / F64(units_per_morgan) }
+pub fn to_morgans(length: Int) -> F64 { F64(length) / F64(billionths_per_morgan) }
 
 // Rounds to the nearest billionth. Returns none if that's far too long for any genome.
-pub fn to_units(morgans: F64) -> Int? { (morgans * F64(units_per_morgan)).round().to_int() }
+pub fn to_billionths(morgans: F64) -> Int? {
+  (morgans * F64(billionths_per_morgan)).round().to_int()
+}
 
 fn parse_length(text: Str) -> Length? {
   morgans = try text.to_float()
-  Length.of(try to_units(morgans))
+  Length.of(try to_billionths(morgans))
 }

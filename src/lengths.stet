@@ -6,8 +6,13 @@ pub table LengthUnit | symbol: Str | per_morgan: F64 {
   centimorgans       | "cM"        | 100.0
 }
 
-// A length as it was written, before its unit is known. It may be too long for any genome.
-pub type GivenLength { written: Text, number: F64, hundredth: F64 }
+// A length from the command line, which may be too long for any genome. Its unit isn't known yet
+// when it's read, since --centimorgans may come later, so it's made ready for either one.
+pub type GivenLength {
+  written: Text,   // This is what --help shows, and it keeps a sign that an F64 may lose.
+  number: F64,     // Its morgans, if it turns out to be in morgans.
+  hundredth: F64,  // Its morgans, if it's in centimorgans. See `with_point_moved_left`.
+}
 
 pub const zero = GivenLength { written: "0", number: 0.0, hundredth: 0.0 }
 
@@ -48,7 +53,9 @@ pub fn GivenLength.to_morgans(self, unit: LengthUnit) -> F64 {
 }
 
 // Rounds to the nearest billionth of a morgan. Returns none if that's far too long for any genome.
-pub fn GivenLength.rounded(self, unit: LengthUnit) -> Int? { genome.to_units(@to_morgans(unit)) }
+pub fn GivenLength.rounded(self, unit: LengthUnit) -> Int? {
+  genome.to_billionths(@to_morgans(unit))
+}
 
 const signs = ascii_set("+-")
 const digits = ascii_set("0123456789")

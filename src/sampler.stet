@@ -157,11 +157,11 @@ fn run_trials(
   })
 }
 
-// How far one more trial could plausibly be from those so far, in each unit. See estimates.stet.
+// How far one more trial could plausibly be from those so far. See estimates.stet.
 data Surprise { count: F64, morgans: F64, fraction: F64 }
 
-// That's one segment as long as the longest chromosome, except in a unit where the tree fixes every
-// trial's outcome. Two inbred people are apt to share it on both copies.
+// That's one segment as long as the longest chromosome, except in a quantity that the tree fixes
+// for every trial. Two inbred people are apt to share it on both copies.
 fn surprise_for(family: Family, chromosomes: Genome) -> Surprise {
   length = chromosomes.longest()
   double_length = if family.are_both_inbred() { length } else { 0 }

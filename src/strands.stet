@@ -79,7 +79,7 @@ fn draw_switches(length: Length, edit rng: Rng) -> List<Int> {
     invariant 0 <= place < length and are_in_order(switches, place + 1)
 
     morgans = -(1.0 - rng.float()).ln()
-    gap = (morgans * F64(genome.units_per_morgan)).to_int(0)
+    gap = (morgans * F64(genome.billionths_per_morgan)).to_int(0)
       else panic("a gap is from 0 to 37 morgans")
     place += gap
     if place >= length { return switches }
