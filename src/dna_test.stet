@@ -1,8 +1,31 @@
-// The values of the options for comparing with a DNA test, and whether they fit the genome.
+// The options for comparing with a DNA test, and whether their values fit the genome.
+import cli
 import ./bands { Cuts }
 import ./estimates { Percentage, Percentile }
 import ./genome { Genome, Length }
 import ./lengths { GivenLength, LengthUnit }
+
+// Whether the cuts rise depends on their unit, so that's a rule of these options together.
+pub data DnaTestOptions {
+  min_segment: GivenMinSegment = lengths.zero,  // count only segments of at least this many morgans
+  percentiles: GivenPercentiles?,  // give the total length at each of these, such as 5,50,95
+  bands: GivenCuts?,  // give the chance of a total below, between and above these, such as 0.4,0.5
+  centimorgans: Bool,  // use cM for --min-segment, --bands, and the lengths and their errors
+}
+  where rising_cuts(@bands, unit_for(@centimorgans)) is not none,
+    "--bands needs lengths above 0 that rise, with commas between them, such as 0.4,0.5"
+
+pub DnaTestOptions is cli.Cli {
+  min_segment as "--min-segment LENGTH",
+  percentiles as "--percentiles NUMBERS",
+  bands as "--bands LENGTHS"
+}
+
+pub fn DnaTestOptions.unit(self) -> LengthUnit { unit_for(@centimorgans) }
+
+fn unit_for(centimorgans: Bool) -> LengthUnit {
+  if centimorgans { :centimorgans } else { :morgans }
+}
 
 // The value of --min-segment.
 pub type GivenMinSegment = GivenLength where not it.is_negative(), "can't be negative"
@@ -32,15 +55,13 @@ pub GivenPercentiles is FromText {
 // The value of --bands.
 pub type GivenCuts { lengths: List<GivenLength> }
 
-pub const cuts_misfit: Literal =
-  "needs lengths above 0 that rise, with commas between them, such as 0.4,0.5"
-
 pub GivenCuts is Shown {
   fn text(self) -> Text { @lengths.map(length => length.text()).join(",") }
 }
 
 pub GivenCuts is FromText {
-  misfit = cuts_misfit
+  // Cuts that don't rise get these words too, from `DnaTestOptions`.
+  misfit = "needs lengths above 0 that rise, with commas between them, such as 0.4,0.5"
 
   fn read(text: Str) -> GivenCuts? {
     var lengths = List<GivenLength>()
@@ -50,22 +71,24 @@ pub GivenCuts is FromText {
   }
 }
 
-// Whether the cuts rise from 0 once they're rounded, which depends on their unit.
-pub fn GivenCuts.rise_in(self, unit: LengthUnit) -> Bool {
-  var previous = 0.0
-  for length in @lengths {
-    morgans = length.to_morgans(unit)
-    if not rises_once_rounded(previous, morgans) { return false }
-    previous = morgans
+// Rounds the cuts, or returns none unless they then rise from 0. A cut that's far too long for any
+// genome can't be rounded, so it's compared as it is, and is none in the list.
+fn rising_cuts(bands: GivenCuts?, unit: LengthUnit) -> List<Int?>? {
+  var cuts = List<Int?>(), previous = lengths.zero
+  given = bands else return cuts
+  for length in given.lengths {
+    cut = length.rounded(unit)
+    rises = match (previous.rounded(unit), cut) {
+      (some(low), some(high)) => low < high
+      else => previous.to_morgans(unit) < length.to_morgans(unit)
+    }
+
+    if not rises { return none }
+    cuts.push(cut)
+    previous = length
   }
 
-  true
-}
-
-fn rises_once_rounded(low: F64, high: F64) -> Bool {
-  low < high
-    and (genome.to_billionths(high) is none
-      or genome.to_billionths(high) != genome.to_billionths(low))
+  cuts
 }
 
 pub type Problem = segment_too_long | cut_too_long
@@ -84,19 +107,22 @@ pub fn Problem.message(self, unit: LengthUnit) -> Text {
   }
 }
 
-// Rounds the least segment, which has to fit on some chromosome.
-pub fn min_segment_for(given: GivenMinSegment, unit: LengthUnit, chromosomes: Genome) -> Int {
-  if given.rounded(unit) is some(length) and length <= chromosomes.longest() { return length }
+// The least segment, rounded. It has to fit on some chromosome.
+pub fn DnaTestOptions.min_segment_for(self, chromosomes: Genome) -> Int {
+  if @min_segment.rounded(@unit()) is some(length) and length <= chromosomes.longest() {
+    return length
+  }
+
   fail Problem.segment_too_long
 }
 
-// Rounds the cuts, which have to rise in this unit. None may be above the genome's length.
-pub fn cuts_for(given: GivenCuts?, unit: LengthUnit, chromosomes: Genome) -> Cuts {
-  cuts = given else return []
-  cuts.lengths.map(length => cut_for(length, unit, chromosomes))
+// The cuts, rounded. None may be above the genome's length.
+pub fn DnaTestOptions.cuts_for(self, chromosomes: Genome) -> Cuts {
+  cuts = rising_cuts(@bands, @unit()) else panic("the options' cuts rise")
+  cuts.map(cut => fitted(cut, chromosomes))
 }
 
-fn cut_for(given: GivenLength, unit: LengthUnit, chromosomes: Genome) -> Length {
-  if given.rounded(unit) is some(cut) and cut <= chromosomes.total { return cut }
+fn fitted(cut: Int?, chromosomes: Genome) -> Length {
+  if cut is some(length) and length <= chromosomes.total { return length }
   fail Problem.cut_too_long
 }

@@ -1,44 +1,59 @@
 import ./lengths { given }
 
+fn options_in(
+  unit: LengthUnit,
+  min_segment: Str = "0",
+  bands: GivenCuts? = none,
+) -> DnaTestOptions {
+  DnaTestOptions {
+    min_segment: given(min_segment),
+    percentiles: none,
+    bands,
+    centimorgans: unit == :centimorgans,
+  }
+}
+
 fn cuts_of(text: Str) -> GivenCuts { GivenCuts.read(text) else panic("they're numbers") }
 
+fn GivenCuts.rise_in(self, unit: LengthUnit) -> Bool { rising_cuts(self, unit) is not none }
+
+// The longest chromosome here is 2.86 morgans.
+fn rounded_segment(text: Str, unit: LengthUnit) -> Int {
+  options_in(unit, min_segment: text).min_segment_for(genome.read("1 0.5\n2 2.86\n3 1"))
+}
+
+// The whole genome here is 1.5 morgans.
+fn rounded_cuts(text: Str, unit: LengthUnit) -> Cuts {
+  options_in(unit, bands: cuts_of(text)).cuts_for(genome.read("1 1\n2 0.5"))
+}
+
 test "the least segment is rounded, and may then be as long as the longest chromosome" {
-  chromosomes = genome.read("1 0.5\n2 2.86\n3 1")
-  expect min_segment_for(given("0.0000000004"), :morgans, chromosomes) == 0
-  expect min_segment_for(given("0.0000000006"), :morgans, chromosomes) == 1
-  expect min_segment_for(given("2.8600000004"), :morgans, chromosomes) == 2_860_000_000
-  expect min_segment_for(given("286.00000004"), :centimorgans, chromosomes) == 2_860_000_000
+  expect rounded_segment("0.0000000004", :morgans) == 0
+  expect rounded_segment("0.0000000006", :morgans) == 1
+  expect rounded_segment("2.8600000004", :morgans) == 2_860_000_000
+  expect rounded_segment("286.00000004", :centimorgans) == 2_860_000_000
   (text, unit) = each(
     ("2.860000001", LengthUnit.morgans),
     ("7", LengthUnit.morgans),
     ("286.0000001", LengthUnit.centimorgans),
   )
-  expect min_segment_for(given(text), unit, chromosomes) fails Problem.segment_too_long
-  expect min_segment_for(
-    given(each("7e6", "1e20", "1e308")),
-    unit,
-    chromosomes,
-  ) fails Problem.segment_too_long
+  expect rounded_segment(text, unit) fails Problem.segment_too_long
+  expect rounded_segment(each("7e6", "1e20", "1e308"), unit) fails Problem.segment_too_long
 }
 
 test "cuts are rounded, and may then reach the genome's length" {
-  chromosomes = genome.read("1 1\n2 0.5")
-  expect cuts_for(GivenCuts.read("6e-10,0.50,0.5000000006,1.5000000004"), :morgans, chromosomes)
+  expect rounded_cuts("6e-10,0.50,0.5000000006,1.5000000004", :morgans)
     == [1, 500_000_000, 500_000_001, 1_500_000_000]
-  expect cuts_for(
-    GivenCuts.read(each("1,1.500000001", "7e6", "1,1e20", "1e307,1e308")),
-    :morgans,
-    chromosomes,
-  ) fails Problem.cut_too_long
+  too_long = each("1,1.500000001", "7e6", "1,1e20", "1e307,1e308")
+  expect rounded_cuts(too_long, :morgans) fails Problem.cut_too_long
 }
 
 test "cuts in centimorgans are rounded and refused at the same lengths" {
-  chromosomes = genome.read("1 1\n2 0.5")
-  expect cuts_for(cuts_of("6e-8,50,50.00000006,150.00000004"), :centimorgans, chromosomes)
+  expect rounded_cuts("6e-8,50,50.00000006,150.00000004", :centimorgans)
     == [1, 500_000_000, 500_000_001, 1_500_000_000]
-  too_long = cuts_of(each("100,150.0000001", "7e8", "1,1e20", "1e307,1e308"))
-  expect too_long.rise_in(:centimorgans)
-  expect cuts_for(too_long, :centimorgans, chromosomes) fails Problem.cut_too_long
+  too_long = each("100,150.0000001", "7e8", "1,1e20", "1e307,1e308")
+  expect cuts_of(too_long).rise_in(:centimorgans)
+  expect rounded_cuts(too_long, :centimorgans) fails Problem.cut_too_long
 }
 
 test "cuts have to be above 0 and rising, once they're rounded" {
@@ -59,6 +74,7 @@ test "any cuts are refused or used, and never cause a panic" (
 ) {
   asked = GivenCuts.read(numbers.map(number => "{number.abs()}").join(",")) else return
   if not asked.rise_in(unit) { return }
-  cuts = cuts_for(asked, unit, genome.read("1 1000000")) catch :cut_too_long { return }
+  options = options_in(unit, bands: asked)
+  cuts = options.cuts_for(genome.read("1 1000000")) catch :cut_too_long { return }
   expect cuts.size == numbers.size
 }

@@ -5,11 +5,10 @@ import cli
 import io
 import printf
 import system { FsError, Stdout }
-import ./dna_test { GivenCuts, GivenMinSegment, GivenPercentiles }
+import ./dna_test { DnaTestOptions }
 import ./estimates { ErrorLimit }
 import ./gene_drop { Family }
 import ./genome { Genome }
-import ./lengths { LengthUnit }
 import ./pedigree { Pedigree }
 import ./report
 import ./sampler { Settings, TrialLimit }
@@ -30,24 +29,11 @@ data Options {
   seed: Int,  // the same inputs and seed give the same results
   max_error: ErrorLimit,  // withhold an estimate whose standard error is above this
   max_trials: TrialLimit = 1_000_000,  // the most trials to run for each pair
-  min_segment: GivenMinSegment = lengths.zero,  // count only segments of at least this many morgans
-  percentiles: GivenPercentiles?,  // give the total length at each of these, such as 5,50,95
-  bands: GivenCuts?,  // give the chance of a total below, between and above these, such as 0.4,0.5
-  centimorgans: Bool,  // use cM for --min-segment, --bands, and the lengths and their errors
+  for_test: DnaTestOptions,
 }
 
 Options is cli.Cli {
-  tree as "TREE",
-  chromosomes as "CHROMOSOMES",
-  names as "NAME",
-  max_error as "--max-error LIMIT",
-  min_segment as "--min-segment LENGTH",
-  percentiles as "--percentiles NUMBERS",
-  bands as "--bands LENGTHS"
-}
-
-fn Options.unit(self) -> LengthUnit {
-  if @centimorgans { :centimorgans } else { :morgans }
+  tree as "TREE", chromosomes as "CHROMOSOMES", names as "NAME", max_error as "--max-error LIMIT"
 }
 
 // A mistake in a file, or a name that isn't in it.
@@ -79,8 +65,8 @@ fn compare_all(options: Options) -> Bool {
     identical(used.max_error, options.max_error)
       and used.max_trials == options.max_trials
       and used.seed == options.seed
-      and (used.unit == :centimorgans) == options.centimorgans
-      and options.min_segment.rounded(used.unit) == used.min_segment
+      and (used.unit == :centimorgans) == options.for_test.centimorgans
+      and options.for_test.min_segment.rounded(used.unit) == used.min_segment
   }
 
   // No warning comes with a refusal, or after a pair has been compared.
@@ -108,7 +94,10 @@ fn compare_all(options: Options) -> Bool {
   })
 
   settings = settings_for(options, chromosomes) catch problem {
-    fail Refusal { file: options.chromosomes.text(), reason: problem.message(options.unit()) }
+    fail Refusal {
+      file: options.chromosomes.text(),
+      reason: problem.message(options.for_test.unit()),
+    }
   }
 
   if tree.stand_in is some(stand_in) { warn("{options.tree.text()}: {stand_in.warning()}") }
@@ -135,10 +124,10 @@ fn settings_for(options: Options, chromosomes: Genome) -> Settings {
     seed: options.seed,
     max_error: options.max_error,
     max_trials: options.max_trials,
-    min_segment: dna_test.min_segment_for(options.min_segment, options.unit(), chromosomes),
-    percentiles: options.percentiles?.rising else [],
-    cuts: dna_test.cuts_for(options.bands, options.unit(), chromosomes),
-    unit: options.unit(),
+    min_segment: options.for_test.min_segment_for(chromosomes),
+    percentiles: options.for_test.percentiles?.rising else [],
+    cuts: options.for_test.cuts_for(chromosomes),
+    unit: options.for_test.unit(),
   }
 }
 
@@ -189,10 +178,6 @@ fn main() -> u8 {
   }
 
   options = cli.read<Options>("kinship") catch e { return cli.report(e) }
-  if options.bands is some(cuts) and not cuts.rise_in(options.unit()) {
-    return cli.report(cli.invalid("kinship", "--bands {dna_test.cuts_misfit}"))
-  }
-
   is_all_shown = compare_all(options) catch e {
     return match e {
       Refusal(refusal) => report_error(exit_refused, "{refusal.file}: {refusal.reason}")

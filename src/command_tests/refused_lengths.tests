@@ -45,6 +45,10 @@ test "cuts that don't rise in their unit are a wrong command line, before any fi
   expect run_line("gone gone ann bo --seed 1 --max-error 5 {options}") == refusal(2, wrong_cuts)
 }
 
+test "malformed cuts are refused in the same words as cuts that don't rise" {
+  expect kinship("ann bo --seed 1 --max-error 5 --bands 1,x") == refusal(2, wrong_cuts)
+}
+
 test "cuts that rise only in morgans are refused in centimorgans, even ahead of a loop" {
   command = "tree gone a b --seed 1 --max-error 1 --bands 80,80.00000004"
   expect run_line("{command} --centimorgans", "a a ?\nb\n") == refusal(2, wrong_cuts)
