@@ -71,7 +71,7 @@ fn compare_all(options: Options) -> Bool {
 
   // No warning comes with a refusal, or after a pair has been compared.
   claim if fails { fails LostOutput(_) or warn never called }
-  claim before warn(_) { compare never called }
+  claim before warn(_, _) { compare never called }
 
   // Each report has left the program before the next pair's trials start, and before it succeeds.
   claim before compare(_, _, _, _, _) { is_each_report_written() }
@@ -100,8 +100,8 @@ fn compare_all(options: Options) -> Bool {
     }
   }
 
-  if tree.stand_in is some(stand_in) { warn("{options.tree.text()}: {stand_in.warning()}") }
-  for warning in chromosomes.warnings { warn("{options.chromosomes.text()}: {warning.text()}") }
+  for warning in tree.warnings { warn(options.tree, warning.text()) }
+  for warning in chromosomes.warnings { warn(options.chromosomes, warning.text()) }
 
   var is_all_shown = true
   for index, first in relatives {
@@ -199,7 +199,8 @@ fn report_error(exit_code: u8, message: Str) -> u8 {
   io.report(exit_code, "kinship: {system.unquoted_line(message)}")
 }
 
-// Prints the message on standard error, with any control characters escaped.
-fn warn(message: Str) {
+// Prints a warning about this file on standard error, with any control characters escaped.
+fn warn(file: cli.File, warning: Str) {
+  message = "{file.text()}: {warning}"
   Log.line("kinship: warning: {system.unquoted_line(message)}")
 }

@@ -12,7 +12,7 @@ const stand_ins: List<Text> = ["0", "-", "na", "unknown"]
 pub type Pedigree {
   numbers: Map<Text, Int>,
   pub readonly parents: List<Parents>,
-  pub readonly stand_in: StandIn?,
+  pub readonly warnings: List<Warning>,
 }
   // Nobody is their own ancestor.
   claim ancestry.has_no_loop(@parents)
@@ -43,12 +43,17 @@ pub Problem is Shown {
   }
 }
 
-// Someone who's probably meant as several unknown parents, though the name may be a real one.
-pub type StandIn { line: Int, name: Text }
+// What's probably a mistake in the file. A stand-in is someone who's probably meant as several
+// unknown parents, though the name may be a real one.
+pub type Warning = stand_in(line: Int, name: Text)
 
-pub fn StandIn.warning(self) -> Text {
-  "line {@line}: {@name} is taken as one real person, so their children are related. "
-    + "For an unknown parent, write ?"
+pub Warning is Shown {
+  fn text(self) -> Text {
+    match self {
+      :stand_in(line, name) => "line {line}: {name} is taken as one real person, so their "
+        + "children are related. For an unknown parent, write ?"
+    }
+  }
 }
 
 // Reads a tree file, in which each line is NAME or NAME FATHER MOTHER, in any order.
@@ -69,21 +74,21 @@ pub fn read(text: Str) -> Pedigree {
     }
   }
 
-  Pedigree { numbers, parents, stand_in: first_stand_in(people, parents) }
+  Pedigree { numbers, parents, warnings: warnings_for(people, parents) }
 }
 
 pub fn Pedigree.find(self, name: Str) -> Int? { @numbers.get(name) }
 
-// With only one child, a stand-in can't make two strangers related.
-fn first_stand_in(people: [Record], parents: [Parents]) -> StandIn? {
+// Only the first stand-in gets a warning. With only one child, they can't make strangers related.
+fn warnings_for(people: [Record], parents: [Parents]) -> List<Warning> {
   for number, person in people {
     name = person.words[0]
     if stand_ins.has(name.lower_ascii()) and parents.count(both => both.has(number)) >= 2 {
-      return StandIn { line: person.line, name }
+      return [:stand_in(person.line, name)]
     }
   }
 
-  none
+  []
 }
 
 // In a parent's place, a word such as #1 may be meant as a name. To take it for a comment would
