@@ -39,9 +39,12 @@ Options is cli.Cli {
 // A mistake in a file, or a name that isn't in it.
 data Refusal { file: Text, reason: Text }
 
+fn Refusal.new(file: cli.File, reason: Str) -> Refusal { Refusal { file: file.text(), reason } }
+
 data LostOutput { reason: FsError }
 
 data Relative { name: Text, number: Int }
+data Inputs { tree: Pedigree, chromosomes: Genome, relatives: List<Relative>, settings: Settings }
 data Comparison { text: Text, is_all_shown: Bool }
 
 // Whether every report so far has shown all of its estimates.
@@ -55,8 +58,9 @@ spec fn is_each_report_written() -> Bool {
     and after Console.print(_) returned _ { Stdout.flush returned :done }
 }
 
-// Prints a report for each pair, and returns whether every estimate could be shown.
-fn compare_all(options: Options) -> Bool {
+// Checks the inputs, warns of what's probably a mistake in them, and then prints the reports.
+// Returns whether every estimate could be shown.
+fn run(options: Options) -> Bool {
   claim if succeeds { result == is_nothing_withheld() }
 
   // The sampling and the reports go by what the command line asked for.
@@ -77,46 +81,34 @@ fn compare_all(options: Options) -> Bool {
   claim before compare(_, _, _, _, _) { is_each_report_written() }
   claim if succeeds { is_each_report_written() }
 
+  inputs = read_inputs(options)
+  for warning in inputs.tree.warnings { warn(options.tree, warning.text()) }
+  for warning in inputs.chromosomes.warnings { warn(options.chromosomes, warning.text()) }
+
+  compare_all(inputs)
+}
+
+// Fails at the first mistake. The tree is checked first, then the chromosomes, then the names, and
+// then whether the options' lengths fit.
+fn read_inputs(options: Options) -> Inputs {
   tree_text = io.read_text(options.tree.path())
-  tree = pedigree.read(tree_text) catch problem {
-    fail Refusal { file: options.tree.text(), reason: problem.text() }
-  }
+  tree = pedigree.read(tree_text) catch problem { fail Refusal(options.tree, problem.text()) }
 
   chromosomes_text = io.read_text(options.chromosomes.path())
   chromosomes = genome.read(chromosomes_text) catch problem {
-    fail Refusal { file: options.chromosomes.text(), reason: problem.text() }
+    fail Refusal(options.chromosomes, problem.text())
   }
 
   relatives = options.names.map(name => {
-    number = tree.find(name)
-      else fail Refusal { file: options.tree.text(), reason: "nobody is named {name}" }
+    number = tree.find(name) else fail Refusal(options.tree, "nobody is named {name}")
     Relative { name, number }
   })
 
   settings = settings_for(options, chromosomes) catch problem {
-    fail Refusal {
-      file: options.chromosomes.text(),
-      reason: problem.message(options.for_test.unit()),
-    }
+    fail Refusal(options.chromosomes, problem.message(options.for_test.unit()))
   }
 
-  for warning in tree.warnings { warn(options.tree, warning.text()) }
-  for warning in chromosomes.warnings { warn(options.chromosomes, warning.text()) }
-
-  var is_all_shown = true
-  for index, first in relatives {
-    for later in index + 1..relatives.size {
-      comparison = compare(tree, chromosomes, first, relatives[later], settings)
-      if (index, later) != (0, 1) { Console.print("") }
-      Console.print(comparison.text.trim_end())
-
-      // What's still in the buffer would be lost if the run were stopped.
-      if Stdout.flush() is :failed(reason) { fail LostOutput { reason } }
-      if not comparison.is_all_shown { is_all_shown = false }
-    }
-  }
-
-  is_all_shown
+  Inputs { tree, chromosomes, relatives, settings }
 }
 
 fn settings_for(options: Options, chromosomes: Genome) -> Settings {
@@ -129,6 +121,29 @@ fn settings_for(options: Options, chromosomes: Genome) -> Settings {
     cuts: options.for_test.cuts_for(chromosomes),
     unit: options.for_test.unit(),
   }
+}
+
+// Prints a report for each pair, and returns whether every estimate could be shown.
+fn compare_all(inputs: Inputs) -> Bool {
+  Inputs { tree, chromosomes, relatives, settings } = inputs
+  var is_first_report = true, is_all_shown = true
+  for index, first in relatives {
+    for second in relatives[index + 1..] {
+      comparison = compare(tree, chromosomes, first, second, settings)
+      if not is_first_report { Console.print("") }
+      print_now(comparison.text.trim_end())
+      is_first_report = false
+      if not comparison.is_all_shown { is_all_shown = false }
+    }
+  }
+
+  is_all_shown
+}
+
+// What's still in the buffer would be lost if the run were stopped.
+fn print_now(text: Str) {
+  Console.print(text)
+  if Stdout.flush() is :failed(reason) { fail LostOutput { reason } }
 }
 
 // This can't reach the clock or the system's random numbers, so its result depends on nothing but
@@ -173,12 +188,12 @@ fn compare(
 
 fn main() -> u8 {
   // Unless an input is refused, the exit code says whether any report withheld an estimate.
-  claim if compare_all returned _ {
+  claim if run returned _ {
     result == if is_nothing_withheld() { 0 } else { 3 }
   }
 
   options = cli.read<Options>("kinship") catch e { return cli.report(e) }
-  is_all_shown = compare_all(options) catch e {
+  is_all_shown = run(options) catch e {
     return match e {
       Refusal(refusal) => report_error(exit_refused, "{refusal.file}: {refusal.reason}")
       io.Error(reason) => report_error(exit_unreadable, reason.unquoted())
