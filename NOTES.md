@@ -59,7 +59,6 @@ None.
     until about 20 trials lie beyond the percentile, which takes about 20,000 trials for 99.9.
   - If a percentile is at the edge of a gap in the totals, such as from 0 to the least segment, its
     error is at least a quarter of the gap until the trials show which side it's on. They may never.
-- Percentiles need every trial's total, which takes about 16 MB for each million trials.
 
 ### The output
 - A withheld estimate still shows its error. Errors are rounded to two digits or to a whole number,

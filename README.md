@@ -1,11 +1,14 @@
 # kinship
 
-How much DNA should two relatives share, and how widely can that vary? `kinship` finds out by gene
-drops. In each trial the earliest ancestors get uniquely labeled chromosomes, each child inherits a
-random patchwork of each parent's pair, and the two relatives are compared.
+How much DNA should two relatives share, and how widely can that vary? `kinship` is a terminal command
+that answers this for genetics students, from a fictional or deidentified family tree and the lengths of
+the chromosomes. It runs trials called gene drops. In each one the earliest ancestors get uniquely labeled
+chromosomes, each child inherits a random patchwork of each parent's pair, and the two relatives are
+compared. Every estimate comes with its standard error, and one that's too uncertain is withheld.
 
 ## Running it
-`stet build` writes the program to tmp/main. To compare two first cousins:
+`stet build` writes the program to tmp/main. Give it a tree, the chromosomes, the relatives' names, a random
+seed and the largest standard error that you'll accept. This compares two first cousins:
 
     $ tmp/main examples/family.txt examples/human.txt cleo dan --seed 1 --max-error 0.01
     cleo and dan, from 287,000 trials
@@ -19,49 +22,68 @@ random patchwork of each parent's pair, and the two relatives are compared.
     Their mean length (morgans)   0.216545  0.000061
     Chance of sharing any DNA     1.000000  0.000010
 
-Name more than two relatives to get a table for each pair. Each is written out before the next pair's trials
-start, even to a file or a pipe, so if you stop a run you keep the reports that it had finished.
-
-- A **standard deviation** says how much the line above it varies from one real pair of such
-  relatives to another. A **standard error** is the uncertainty from running only so many trials.
 - A **segment** is an unbroken stretch of a chromosome on which the two have DNA from the same source.
-  The **fraction** counts both copies of each chromosome, so a parent and child share 0.5, or more if
-  the child's parents are related.
-- A standard error of 0 means that the value is exact, and is written to nine decimal places at most.
-  A parent and child share every chromosome throughout, so only their fraction and its standard
-  deviation can be uncertain. With `--min-segment`, a shorter chromosome drops out.
-- `--max-error` is in each estimate's own unit. Trials run in batches of 1,000, until every standard
-  error is within that limit or `--max-trials` have run (1,000,000 by default, and at least 100). An
-  estimate whose error is still above the limit is shown as `withheld`. To see that, add
-  `--max-trials 5000` to the example.
+- The **fraction** counts both copies of each chromosome, so a parent and child share 0.5, or more if the
+  child's parents are related.
+- A **standard deviation** says how much the line above it varies from one real pair of such relatives to
+  another.
+- A **standard error** is the uncertainty from running only so many trials. An error of 0 means that the
+  value is exact, as a parent and child's number of segments is.
 
-The exit code is 0 if every estimate is shown, 1 if an input is refused, 2 for a wrong command line
-or a file that can't be read, 3 if an estimate is withheld, and 101 if the report can't be written.
+Trials run in batches of 1,000, until every standard error is within `--max-error` or `--max-trials` have
+run (1,000,000 by default, and at least 100). The limit is in each estimate's own unit, so the number of
+segments is usually the last to meet it. An estimate whose error is still above the limit is shown as
+`withheld`. To see that, add `--max-trials 5000` to the example.
+
+The same inputs and seed always give the same results. Name more than two relatives to get a report for each
+pair. Each is written out as soon as it's finished, so if you stop a run you keep those reports.
+
+The exit code is 0 if every estimate is shown, 1 if an input is refused, 2 for a wrong command line or a
+file that can't be read, 3 if an estimate is withheld, and 101 if the report can't be written.
+
+## The files
+Both are UTF-8 text, with spaces or tabs between words, and examples/ has one of each. A word that begins
+with `#` starts a comment, so a name can't begin with `#`.
+
+**The tree** has a line `NAME FATHER MOTHER` for each person, in any order. Every named parent needs a line
+too. Write `?` for an unknown parent, or the name alone if both are unknown. Each unknown parent is a
+different person, who's related to nobody else, so full siblings need both their parents named.
+
+A comment in the place of a father or a mother needs a space after its `#`. So `ann # eldest` and
+`ann dad mum #eldest` are accepted, but `ann #1 #2` and `ann #eldest` are refused. The whole tree is checked,
+whoever you compare, and one that makes anyone their own ancestor is refused, with the loop:
+
+    kinship: tree.txt: a is their own ancestor: a is a child of b, who is a child of a
+
+**The chromosomes** have a line `NAME LENGTH` each. The length is in morgans, which is the average number of
+switches between the pair in a generation. If you have centimorgans (cM), divide them by 100.
+
+Three things are probably mistakes. Each gets a warning on standard error before the trials start, and is
+then used as it's written, since you may mean it. The names may be in any mix of capitals and small letters.
+- Someone named `0`, `-`, `NA` or `unknown` is a parent of two or more people anywhere in the tree. Only `?`
+  means unknown, so those children are related. No other stand-in for an unknown parent is noticed.
+- A chromosome is longer than 20 morgans.
+- A chromosome is named X, Y, chrX or chrY.
 
 ## Comparing with a DNA test
-These three options work alone or together, and never change what's inherited in a seed's trials. Their
-lengths are in morgans, unless you add `--centimorgans`.
+These three options work alone or together. They never change what's inherited in a seed's trials, though
+they can change how many trials are needed.
 
-- `--min-segment 0.07` leaves every shorter segment out of every row, as a test does. A segment is
-  judged by its whole length, and the fraction is still out of the whole genome. A trial's **total**
-  adds up the segments that count.
-- `--percentiles 5,50,95` adds a row for each number: the smallest of the trials' totals that at least
-  that percentage of them don't exceed, including those that share nothing. The numbers have to rise,
+- `--min-segment 0.07` leaves every shorter segment out of every row, as a test does. A segment is judged by
+  its whole length, and the fraction is still out of the whole genome. A trial's **total** adds up the
+  segments that count.
+- `--percentiles 5,50,95` adds a row for each number. It gives the smallest of the trials' totals that at
+  least that percentage of them don't exceed, including those that share nothing. The numbers have to rise,
   and be from 0.1 to 99.9 in whole tenths. One that's near either end needs many trials.
 - `--bands 0.8,1` cuts the totals at these lengths, and adds a row for the chance of each band. A total
   that's exactly on a cut is in the higher band. The lengths have to rise, and be above 0.
 
 A least segment that's longer than every chromosome, or a cut above the genome's length, is refused.
 
-A test talks in centimorgans (cM), of which a morgan has 100. With the switch `--centimorgans`, anywhere on
-the command line:
-- `--min-segment` and `--bands` are read in cM, and rounded to 0.0000001 cM. So `--min-segment 7` counts
-  just the segments that `--min-segment 0.07` counts without the switch.
-- The total length, its standard deviation, the mean length and the percentiles are shown in cM, with
-  their standard errors, and so are the cuts and the least segment. The other rows aren't lengths.
-- `--max-error` is still in each estimate's own unit, so it's 100 times as strict for those lengths.
-  Raise it to suit: `--max-error 2` asks for their errors to be within 2 cM.
-- The chromosome file is still in morgans.
+These lengths are in morgans, but a test talks in centimorgans. Add the option `--centimorgans` anywhere on
+the command line, and `--min-segment` and `--bands` are read in cM, and every length in the report is shown
+in cM, with its error. That makes `--max-error` 100 times as strict for the lengths, so raise it to suit:
+`--max-error 2` asks for their errors to be within 2 cM. The chromosome file is still in morgans.
 
 Say that a test ignores segments under 7 cM, and finds a total of about 90 cM. Are the two second
 cousins, like Eve and Finn, or third cousins, like Gus and Iris? Put a band around the total:
@@ -108,114 +130,48 @@ The total fits either relationship, since 90 is between percentiles 5 and 95 for
 third cousins have a total from 80 to 100, and about 4% of second cousins do. So if the two were equally
 likely before the test, the odds are now about 2 to 1 on third cousins.
 
-## The files
-Both are UTF-8 text, with spaces or tabs between words. A word that begins with `#` starts a comment,
-so a name can't begin with `#`. In the tree, a comment in the place of a father or a mother needs a
-space after its `#`: `ann # eldest` and `ann dad mum #eldest` are accepted, but `ann #1 #2` and
-`ann #eldest` are refused.
+## Limits
+- Switches are independent of each other and the same in both sexes, so X and Y aren't modeled.
+- A tree may be as deep as you like, but a deep tree whose lines join far back is slow. Each trial goes
+  through all of the pair's ancestors, however far back they are, except that it stops at a remote one.
+- For a given pair, an ancestor is **remote** if they and all of their own ancestors each have just one child
+  among the pair and the pair's ancestors, and none of them is one of the pair. A remote ancestor's parents can't
+  change any true value, so the report is just what it would be if those parents were unknown, and takes about
+  as long.
+- Percentiles need every trial's total, which takes about 16 MB for each million trials.
 
-**The tree** has a line `NAME FATHER MOTHER` for each person, in any order. Every named parent needs a
-line too. Write `?` for an unknown parent, or the name alone if both are unknown. Each unknown parent
-is a different person, who's related to nobody else, so full siblings need both their parents named.
-A tree that makes anyone their own ancestor is refused, with the loop:
+## What's proved, and what's only tested
+**That an estimate and its standard error are right is only tested.** The proofs cover single steps of a run,
+and none of them rules out a crash or an endless run. These steps are proved:
 
-    kinship: tree.txt: a is their own ancestor: a is a child of b, who is a child of a
-
-Only `?` means unknown. If someone named `0`, `-`, `NA` or `unknown`, in any mix of capitals and small
-letters, is a parent of two or more people anywhere in the tree, you get a warning on standard error before
-the trials start. They're still taken as one real person, since the name may be meant. No other stand-in for
-an unknown parent is noticed.
-
-A tree may be as deep as you like. For a given pair, an ancestor is **remote** if they and all of their own
-ancestors each have just one child among the pair and the pair's ancestors, and none of them is one of the
-pair. A remote ancestor's parents can't change any true value, so the trials leave them out. The report is
-just what it would be if that ancestor's line were only their name, and takes about as long. Everyone else
-counts, however far back they are, and the whole tree is still checked for loops and mistakes.
-
-**The chromosomes** have a line `NAME LENGTH` each. The length is in morgans: the average number of
-switches between the pair in a generation. Divide centimorgans by 100, even with
-`--centimorgans`. Switches are independent of each other and the same in both sexes, so this doesn't
-model X or Y.
-A chromosome that's longer than 20 morgans, or is named X, Y, chrX or chrY in any mix of capitals and
-small letters, gets a warning on standard error before the trials start. It's still used as written,
-since a fictional genome may mean it.
-
-## What's proved, and what's tested
-The proofs cover single steps of a run, and not the estimates themselves. **That an estimate and its
-standard error are right is only tested.** So are reading the files and the command line, finding people by
-their names, and wording, rounding and printing the output. No proof rules out a crash or an endless run.
-
-These are proved about the tree and a trial:
 - No accepted tree makes anyone their own ancestor.
-- The trials take every remote ancestor's parents as unknown, and give everyone else the parents that they
-  have in the tree. Two people with an ancestor in common are never reported as unrelated. Both rely on the
-  list of the pair's ancestors having each of them once and nobody else, which is only tested. So is that all
-  other pairs are called unrelated, and that a remote ancestor's parents can't change a true value.
-- Everyone in a trial gets one whole copy of a chromosome from each of their parents. At every place, it has
-  what one of that parent's two copies has there. No two unknown parents pass on the same DNA.
-- The step that mixes a parent's two copies changes between them at exactly the switches that were drawn.
-  That every child's copy is mixed so, how often switches fall, and that either copy is as likely to come
-  first are only tested.
-- Comparing two people's copies of a chromosome finds exactly the segments and lengths that a look at
-  every single place would. A segment counts whole if it's at least as long as the least segment, and
-  otherwise not at all. That a trial compares the right two people, uses your `--min-segment` and adds up
-  the chromosomes is only tested.
-- A parent and child share each chromosome that's long enough to count as one whole segment, and nothing
-  else, however else they're related. Which rows then have an error of 0 is only tested.
+- Given a right list of a pair's ancestors, the trials take just the remote ancestors' parents as unknown, and
+  two people with an ancestor in common are never called unrelated.
+- Everyone in a trial gets one whole copy of a chromosome from each parent, and at every place it has what one
+  of that parent's two copies has. No two unknown parents pass on the same DNA.
+- Comparing two people's copies of a chromosome finds just the segments that a look at every place would.
+- A parent and child share each chromosome that's long enough to count, as one whole segment.
+- A total is counted in just the band that it's in.
+- A row shows its value if its error is within `--max-error`, and otherwise says `withheld`. Sampling never
+  asks for more trials than `--max-trials`, and only ends sooner if there's no row to withhold.
+- If the inputs are accepted and the output can be written, the exit code is 3 if a row is withheld, and
+  otherwise 0.
+- The program writes each report out before the next pair's trials start, and no warning comes with a refusal.
 
-These are proved about the report:
-- A total is counted in just the band that it's in, or the higher one if it's on a cut. That every trial's
-  total is counted is only tested.
-- A table has a row for each of the eight usual estimates, then each percentile, and then each band. A row
-  shows its value if its standard error is within `--max-error`, and otherwise says `withheld`.
-- Sampling never asks for more trials than `--max-trials`. It only ends sooner after a whole batch, and
-  with no row to withhold. That it ends after the first such batch is only tested.
-- If the inputs are accepted and the output can be written, the exit code is 3 if any table withholds an
-  estimate, and otherwise 0. That every pair gets a report is only tested.
-- Each report is printed whole, and the output's buffer is written out, before the next pair's trials start.
-  That a file or a pipe then has it after a signal is only tested, and so is exit code 101.
-- No warning comes with a refusal, or after a pair has been compared. Which warnings a file gets is only
-  tested.
+A loop is checked against the tree each time that one is shown. Take everything else as only tested. That
+includes reading the inputs, listing a pair's ancestors, where the switches fall, that a trial compares the
+right people with your options, adding up the results, and rounding and printing them. It also includes that a
+seed gives the same output on any number of cores, and that a remote ancestor's parents make no difference.
 
-The compiler checks that the estimates can't depend on the clock or the system's random numbers.
-Before it shows a loop, the program checks that the loop is really in the tree. That it then prints the
-right names is only tested, on generated files.
+The tests compare the gene drop with the textbook's values for well-known relatives, and with an exact model
+on small generated trees, including inbred ones. They check the standard errors over 300 or 400 seeds, against
+that model or a much longer run. In five cases of close relatives, each of the eight usual estimates misses by
+as much as its error says. In fifteen cases with rare outcomes, or with percentiles and bands, at most 2% of
+seeds miss by more than three errors.
 
-The tests also cover:
-- The gene drop as a whole, against the textbook's values for well-known relatives, and against an
-  exact model on generated trees, including inbred ones.
-- That a seed gives the same output again, on one core or several, and that no trial is run twice.
-- That the three options for a DNA test don't change what's inherited.
-- That reports without those options or `--centimorgans` are as they were before each was added, unless the
-  pair has a remote ancestor whose parent is named.
-- That leaving out remote ancestors' parents changes no true value, by the exact model on generated trees of
-  seven people, and that cousins get the same report with 768 people in their tree as with 196,608.
-- That a length is rounded to the same billionth of a morgan in either unit, on generated lengths and
-  ones that are halfway between two. That in cM just the lengths and their errors are 100 times as large.
-- That a least segment or a cut is accepted or refused by the number that's written, on generated lengths
-  of either sign from 1e-1000 to 1e1000.
-- That a percentile is the total that its definition gives, on generated totals.
-- That a parent who's named is never read as unknown, wherever a `#` is on the line.
-- That a stand-in for an unknown parent gets its warning, and that the report and the exit code are what
-  they'd be with any other name, on generated trees.
-- That control characters in names are made harmless, in reports, refusals and warnings.
-- The size of the floor under each estimate's standard error, which NOTES.md gives, and that it allows
-  for whatever one switch can change in a small generated tree.
-- That a standard error is 0 just where the value is certain, and that the value is then right, on
-  small generated trees.
-- That the standard errors are honest, by comparing the estimates with the true values:
-  - Over 300 seeds, each of the eight misses by as much as its error says. This covers half siblings,
-    full siblings, double first cousins and an inbred uncle, on one to three chromosomes.
-  - Where an outcome is rare, each misses by more than three errors for at most 2% of 400 seeds. This
-    covers seven cases, from half siblings to half fifth cousins, at 100 to 1,000 trials, and two with
-    long inbred lines, where a run that's 1,000 times as long stands in for the exact answer.
-  - With the three options, that 2% holds for every row, and a percentile misses by one, two or three
-    errors no more often than on a bell curve. This covers percentiles from 0.1 to 99.9 in six cases
-    with ties, gaps and thin tails, where a run of 100,000 trials stands in for the exact answer.
-
-**Where the check of the errors stops.** It has no chromosome over 3 morgans, no more than three
-chromosomes and no run of over 9,000 trials, so it doesn't cover a whole human genome. For a rare
-outcome it only looks for errors that are too small, and the floor often makes them too large. It also
-leaves out rare outcomes in runs that the error limit ends early. A bell curve would miss by three
-errors for 0.3% of seeds, but if an outcome is expected only 20 or 30 times in all the trials, about 2%
+**Where the check of the errors stops.** It has no chromosome over 3 morgans, no more than three chromosomes
+and no run of over 9,000 trials, so it doesn't cover a whole human genome. For a rare outcome it only looks
+for errors that are too small, and they're often too large, since they allow for an outcome that hasn't come
+up yet. It also leaves out rare outcomes in runs that the error limit ends early. A bell curve would miss by
+three errors for 0.3% of seeds, but if an outcome is expected only 20 or 30 times in all the trials, about 2%
 do, usually by being too low. For very distant or very inbred relatives, run more trials.
